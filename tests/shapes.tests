@@ -1,0 +1,15 @@
+// Points, poses and scans that the tests share.
+import random { Rng }
+import vectors { vec3 }
+import extra/space { Quat }
+import /src/pose { Point, Pose, Rotation, renormalized }
+
+pub fn is_close(a: Point, b: Point, tolerance: F64 = 1e-9) -> Bool { (a - b).length() <= tolerance }
+
+pub fn random_point(edit rng: Rng) -> Point { vec3(rng.normal(), rng.normal(), rng.normal()) }
+
+// Any rotation is as likely as any other.
+pub fn random_pose(edit rng: Rng) -> Pose {
+  parts = [rng.normal(), rng.normal(), rng.normal(), rng.normal()]
+  Pose { rotation: renormalized(Quat { parts }), shift: random_point(edit rng) }
+}
