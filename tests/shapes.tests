@@ -13,3 +13,8 @@ pub fn random_pose(edit rng: Rng) -> Pose {
   parts = [rng.normal(), rng.normal(), rng.normal(), rng.normal()]
   Pose { rotation: renormalized(Quat { parts }), shift: random_point(edit rng) }
 }
+
+// One of only 64 points, so that a cloud of them is full of repeats and ties.
+pub fn lattice_point(edit rng: Rng) -> Point {
+  vec3(F64(rng.below(4)), F64(rng.below(4)), F64(rng.below(4)))
+}

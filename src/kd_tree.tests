@@ -1,0 +1,29 @@
+import random
+import vectors { vec3 }
+import /tests/shapes { lattice_point, random_point }
+
+fn expect_nearest(tree: Tree, query: Point) {
+  found = tree.nearest(query)
+  expect found.squared_distance == (tree.points[found.index] - query).length_squared()
+  expect tree.points.all(point => (point - query).length_squared() >= found.squared_distance)
+}
+
+test "it finds what looking at every point finds" (seed: u32, extra: u8) {
+  var rng = random.new(seed)
+  tree = Tree(List.filled_by(1 + Int(extra), _ => random_point(edit rng)))
+  for _ in 0..10 { expect_nearest(tree, random_point(edit rng) * 2.0) }
+}
+
+test "it copes with repeated points and ties" (seed: u32, extra: u8) {
+  var rng = random.new(seed)
+  tree = Tree(List.filled_by(1 + Int(extra), _ => lattice_point(edit rng)))
+  for _ in 0..10 {
+    expect_nearest(tree, lattice_point(edit rng) - vec3(0.5, 0.0, 0.5))
+  }
+}
+
+test "a tree that's built on several threads has every point" {
+  var rng = random.new(1)
+  tree = Tree(List.filled_by(2 * parallel_size + 1, _ => random_point(edit rng)))
+  for index, point in tree.points { expect tree.nearest(point).index == index }
+}
