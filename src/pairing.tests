@@ -1,0 +1,46 @@
+import random
+import vectors { vec3 }
+import /tests/plain
+import /tests/shapes { lattice_point, random_point, random_pose }
+
+fn along_x(xs: [F64]) -> List<Point> { xs.map(x => vec3(x, 0.0, 0.0)) }
+
+test "the closest pairs are kept, closest first" {
+  pose = Pose { shift: vec3(1.0, 0.0, 0.0) }
+  pairing = pair_up(along_x([6.0, 99.0, -2.0]), Tree(along_x([0.0, 14.0, 30.0])), pose, 2)
+  expect pairing.pairs.map(pair => (pair.source, pair.distance())) == [(2, 1.0), (0, 7.0)]
+  expect pairing.error == 5.0
+}
+
+test "a tie at the cutoff goes to the earlier point, and doesn't change the count" {
+  pairing = pair_up(along_x([1.0, -1.0, 0.0, 1.0]), Tree(along_x([0.0])), Pose {}, 3)
+  expect pairing.pairs.map(pair => pair.source) == [2, 0, 1]
+}
+
+test "it agrees with the plain version" (seed: u32, has_ties: Bool) {
+  var rng = random.new(seed)
+  sizes = [1 + rng.below(200), 1 + rng.below(60)]
+  clouds = sizes.map(size => {
+    List.filled_by(size, _ => if has_ties {
+      lattice_point(edit rng)
+    } else {
+      random_point(edit rng)
+    })
+  })
+
+  pose = if has_ties { Pose {} } else { random_pose(edit rng) }
+  expect_plain_answer(clouds[0], clouds[1], pose, 1 + rng.below(sizes[0]))
+}
+
+fn expect_plain_answer(source: [Point], target: [Point], pose: Pose, count: Size) {
+  pairing = pair_up(source, Tree(target), pose, count)
+  gaps = plain.nearest_gaps(source, target, pose)
+  closest_first = List.filled_by(source.size, index => index).sorted_by(index => gaps[index])
+  expect pairing.pairs.map(pair => pair.source) == closest_first[..count]
+  expect pairing.error == plain.trimmed_error(source, target, pose, count)
+  for pair in pairing.pairs {
+    expect pair.squared_distance == gaps[pair.source]
+    expect pair.squared_distance
+      == plain.squared_gap(source[pair.source], pose, target[pair.target])
+  }
+}

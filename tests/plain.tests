@@ -1,0 +1,21 @@
+// A slow version of pairing and trimming, written from the spec. It calls none of the real code.
+import /src/pose { Point, Pose }
+
+pub fn squared_gap(point: Point, pose: Pose, other: Point) -> F64 {
+  matrix = pose.rotation.matrix
+  gap = matrix.x * point.x + matrix.y * point.y + matrix.z * point.z + pose.shift - other
+  gap.x * gap.x + gap.y * gap.y + gap.z * gap.z
+}
+
+// Returns the squared distance from each point of the source to its nearest counterpart.
+pub fn nearest_gaps(source: [Point], target: [Point], pose: Pose) -> List<F64> {
+  source.map(point => {
+    target.map(other => squared_gap(point, pose, other)).min() else panic("an empty target")
+  })
+}
+
+pub fn trimmed_error(source: [Point], target: [Point], pose: Pose, count: Size) -> F64 {
+  var total = 0.0
+  for gap in nearest_gaps(source, target, pose).sorted()[..count] { total += gap }
+  (total / F64(count)).sqrt()
+}
