@@ -2,9 +2,111 @@
 
 pub module
 
+import ./src/kd_tree { Tree }
+import ./src/pairing { pair_up }
 import ./src/pose
+import ./src/refining
 
 pub type Point = pose.Point
 pub type Rotation = pose.Rotation
 pub type NotARotation = pose.NotARotation
 pub type Pose = pose.Pose
+pub type Pair = pairing.Pair
+
+// This leaves room to add up squared distances without overflowing an F64.
+pub const max_coordinate = 1e100
+
+pub data Options {
+  // The search stops after this many rounds of pairing and solving, even if it hasn't converged.
+  max_iterations: Size = 200,
+  // It has converged once a round lowers the error by no more than this share of it.
+  tolerance: F64 = 1e-5,
+}
+
+pub data Alignment {
+  // Moves a point of the source onto the target.
+  pose: Pose,
+  // The pairs that are kept at that pose, closest first.
+  pairs: List<Pair>,
+  // The root mean square distance of those pairs.
+  error: F64,
+  is_converged: Bool,
+}
+
+pub type Problem =
+  | empty_source
+  | empty_target
+  | bad_source_point(Size)
+  | bad_target_point(Size)
+  | bad_shift
+  | bad_overlap
+  | no_pairs
+  | bad_tolerance
+
+Problem is Shown {
+  fn text(self) -> Text {
+    out_of_range = "has a coordinate that isn't a number from -1e100 to 1e100"
+    match self {
+      :empty_source => "the source has no points"
+      :empty_target => "the target has no points"
+      :bad_source_point(index) => "point {index} of the source {out_of_range}"
+      :bad_target_point(index) => "point {index} of the target {out_of_range}"
+      :bad_shift => "the pose's shift {out_of_range}"
+      :bad_overlap => "the overlap has to be over 0 and at most 1"
+      :no_pairs => "the overlap is too small to keep even one pair"
+      :bad_tolerance => "the tolerance has to be from 0 to 1"
+    }
+  }
+}
+
+// Finds the pose near `start` that best lays the source over the target. `overlap` is the share of
+// the source's points that are expected to have a counterpart, and sets how many pairs are kept.
+pub fn align(
+  source: [Point],
+  target: [Point],
+  start: Pose,
+  overlap: F64,
+  options: Options = Options {},
+) -> Alignment fails Problem {
+  count = check_input(source, target, start, overlap)
+  if not 0.0 <= options.tolerance <= 1.0 { fail :bad_tolerance }
+
+  tree = Tree(target)
+  refined = refining.refine(source, tree, start, count, options.max_iterations, options.tolerance)
+  Alignment {
+    pose: refined.best.pose,
+    pairs: refined.best.pairs,
+    error: refined.best.error,
+    is_converged: refined.is_converged,
+  }
+}
+
+// Returns the error that `align` minimizes, for any pose.
+pub fn trimmed_error(source: [Point], target: [Point], at: Pose, overlap: F64) -> F64
+    fails Problem {
+  count = check_input(source, target, at, overlap)
+  pair_up(source, Tree(target), at, count).error
+}
+
+// Returns how many pairs to keep.
+fn check_input(source: [Point], target: [Point], start: Pose, overlap: F64) -> Size fails Problem {
+  if source.is_empty() { fail :empty_source }
+  if target.is_empty() { fail :empty_target }
+  if source.find_where(point => not is_in_range(point)) is some(index) {
+    fail :bad_source_point(index)
+  }
+
+  if target.find_where(point => not is_in_range(point)) is some(index) {
+    fail :bad_target_point(index)
+  }
+
+  if not is_in_range(start.shift) { fail :bad_shift }
+  if not 0.0 < overlap <= 1.0 { fail :bad_overlap }
+  (overlap * F64(source.size)).round().to_int(1, source.size) else fail :no_pairs
+}
+
+fn is_in_range(point: Point) -> Bool {
+  point.x.abs() <= max_coordinate
+    and point.y.abs() <= max_coordinate
+    and point.z.abs() <= max_coordinate
+}

@@ -131,3 +131,38 @@ fn Tree.search(self, at: Size, query: Point, edit best: Neighbor) {
     if to_left < best.squared_distance { @search(left, query, edit best) }
   }
 }
+
+// Returns the `count` nearest points, nearest first, or all of them if there are fewer.
+pub fn Tree.nearest_points(self, query: Point, count: Size) -> List<Point> {
+  require count >= 1
+
+  var found = List<Neighbor>()
+  @gather(@nodes.size - 1, query, count, edit found)
+  found.map(neighbor => @points[neighbor.index])
+}
+
+// Merges a node's points into `found`, which is kept in order and no longer than `count`.
+fn Tree.gather(self, at: Size, query: Point, count: Size, edit found: List<Neighbor>) {
+  node = @nodes[at]
+  if found.size == count
+      and node.bounds.squared_distance(query) >= found[count - 1].squared_distance {
+    return
+  }
+
+  (left, right) = node.children else {
+    for entry in @entries[node.start..node.end] {
+      gap = squared_distance(query, entry.point)
+      if found.size == count and gap >= found[count - 1].squared_distance { continue }
+      place = found.partition_point(neighbor => neighbor.squared_distance <= gap)
+      found.insert(place, Neighbor { index: entry.index, squared_distance: gap })
+      found.truncate(count)
+    }
+
+    return
+  }
+
+  is_left_nearer =
+    @nodes[left].bounds.squared_distance(query) <= @nodes[right].bounds.squared_distance(query)
+  @gather(if is_left_nearer { left } else { right }, query, count, edit found)
+  @gather(if is_left_nearer { right } else { left }, query, count, edit found)
+}

@@ -27,3 +27,11 @@ test "a tree that's built on several threads has every point" {
   tree = Tree(List.filled_by(2 * parallel_size + 1, _ => random_point(edit rng)))
   for index, point in tree.points { expect tree.nearest(point).index == index }
 }
+
+test "the several nearest points are the first of them all by distance" (seed: u32, extra: u8) {
+  var rng = random.new(seed)
+  tree = Tree(List.filled_by(1 + Int(extra), _ => random_point(edit rng)))
+  (query, count) = (random_point(edit rng), 1 + rng.below(30))
+  by_distance = tree.points.sorted_by(point => (point - query).length_squared())
+  expect tree.nearest_points(query, count) == by_distance.first_items(count)
+}

@@ -1,4 +1,6 @@
-// Small symmetric matrices, and their eigenvalues and eigenvectors by Jacobi's method.
+// Small symmetric matrices: their eigenvectors by Jacobi's method, and solving by Cholesky's.
+import arrays
+import vectors { Vec3, vec3 }
 
 // Each sweep about doubles the correct digits, so the limit is only reached if there's a NaN.
 const max_sweeps = 50
@@ -69,4 +71,51 @@ fn rotate_away<n>(edit rows: [[F64; n]; n], edit eigens: [Eigen<n>; n], p: Size,
 
 fn rotated(a: F64, b: F64, cosine: F64, sine: F64) -> (F64, F64) {
   (cosine * a - sine * b, sine * a + cosine * b)
+}
+
+// An eigenvalue and eigenvector in three dimensions.
+pub data Axis { value: F64, direction: Vec3<F64> }
+
+// Returns the matrix's principal axes, smallest value first.
+pub fn axes_of(matrix: Symmetric<3>) -> [Axis; 3] {
+  arrays.map(matrix.eigens(), eigen => Axis {
+    value: eigen.value,
+    direction: vec3(eigen.vector[0], eigen.vector[1], eigen.vector[2]),
+  })
+}
+
+pub fn parts_of(vector: Vec3<F64>) -> [F64; 3] { [vector.x, vector.y, vector.z] }
+
+// A matrix's Cholesky factor: the lower triangle L for which the matrix is LL'.
+pub type Factored<n> { lower: [[F64; n]; n] }
+
+// Returns none unless the matrix is positive definite by more than rounding error.
+pub fn Symmetric.factored(self) -> Factored<n>? {
+  var lower = [[0.0; n]; n]
+  for i in 0..n {
+    for j in 0..=i {
+      var rest = @rows[i][j]
+      for k in 0..j { rest -= lower[i][k] * lower[j][k] }
+      if i == j and not rest > 1e-10 * @rows[i][i] { return none }
+      lower[i][j] = if i == j { rest.sqrt() } else { rest / lower[j][j] }
+    }
+  }
+
+  Factored { lower }
+}
+
+// Returns the vector that the matrix takes to `product`.
+pub fn Factored.solve(self, product: [F64; n]) -> [F64; n] {
+  var vector = product
+  for i in 0..n {
+    for k in 0..i { vector[i] -= @lower[i][k] * vector[k] }
+    vector[i] /= @lower[i][i]
+  }
+
+  for i in reverse 0..n {
+    for k in i + 1..n { vector[i] -= @lower[k][i] * vector[k] }
+    vector[i] /= @lower[i][i]
+  }
+
+  vector
 }

@@ -28,3 +28,9 @@ test "eigenvectors are at right angles and are only scaled, at any rank and size
     }
   }
 }
+
+test "a positive definite system is solved, and a singular one is refused" {
+  matrix = Symmetric<3> { rows: [[4.0, 2.0, 2.0], [2.0, 2.0, 1.0], [2.0, 1.0, 5.0]] }
+  expect matrix.factored()?.solve([14.0, 9.0, 19.0]) == [1.0, 2.0, 3.0]
+  expect Symmetric<2> { rows: [[0.1, 0.3], [0.3, 0.9]] }.factored() is none
+}

@@ -1,4 +1,5 @@
 // Points, poses and scans that the tests share.
+import math { pi }
 import random { Rng }
 import vectors { vec3 }
 import extra/space { Quat }
@@ -18,3 +19,41 @@ pub fn random_pose(edit rng: Rng) -> Pose {
 pub fn lattice_point(edit rng: Rng) -> Point {
   vec3(F64(rng.below(4)), F64(rng.below(4)), F64(rng.below(4)))
 }
+
+// A small mistake in a pose: a turn about the origin and a shift, each of about this size.
+pub fn nudge(edit rng: Rng, size: F64) -> Pose {
+  rotation = Rotation.about(random_point(edit rng), size) catch _ { panic("an axis of length 0") }
+  Pose { rotation, shift: random_point(edit rng) * (size / 2.0) }
+}
+
+// Samples a surface at random. Its function takes two numbers from -1 to 1.
+pub fn scan(edit rng: Rng, size: Size, noise: F64, surface: fn(F64, F64) -> Point) -> List<Point> {
+  List.filled_by(size, _ => {
+    surface(2.0 * rng.float() - 1.0, 2.0 * rng.float() - 1.0) + random_point(edit rng) * noise
+  })
+}
+
+// A landscape that fits itself in only one way.
+pub fn hills(u: F64, v: F64) -> Point {
+  vec3(u, v, 0.3 * (3.0 * u).sin() * (2.0 * v + 0.5).cos() + 0.2 * (4.0 * v + u).sin())
+}
+
+pub fn moved(points: [Point], pose: Pose) -> List<Point> { points.map(point => pose.apply(point)) }
+
+// Returns the farthest that the two poses put any of the points apart.
+pub fn disagreement(a: Pose, b: Pose, points: [Point]) -> F64 {
+  points.map(point => (a.apply(point) - b.apply(point)).length()).max() else 0.0
+}
+
+pub fn plane(u: F64, v: F64) -> Point { vec3(u, v, 0.0) }
+
+// These have a radius of 1, and are round about the z axis.
+pub fn cylinder(u: F64, v: F64) -> Point { vec3((pi * u).cos(), (pi * u).sin(), v) }
+
+pub fn sphere(u: F64, v: F64) -> Point {
+  radius = (1.0 - v * v).sqrt()
+  vec3(radius * (pi * u).cos(), radius * (pi * u).sin(), v)
+}
+
+// Whether two unit vectors are within an angle of being the same or opposite.
+pub fn is_parallel(a: Point, b: Point, radians: F64) -> Bool { a.cross(b).length() <= radians }

@@ -1,0 +1,141 @@
+// Estimates the surface that a cloud was sampled from, one small patch at a time.
+//
+// Noise tilts the normals of a flat wall, which then seems to hold a scan in place when it doesn't.
+// So a patch is widened until its normal can be trusted, by looking in ever thinner samples of the
+// cloud.
+import math
+import random
+import vectors { vec3 }
+import ./kd_tree { Tree }
+import ./pose { Point }
+import ./rigid_fit { centroid }
+import ./symmetric { Symmetric, axes_of, parts_of }
+
+const patch_size = 24
+
+// Each sample has a quarter of the points of the last, so its patches are twice as wide.
+const thinning = 4
+
+// A normal is trusted if its standard error is at most this many radians.
+const trusted_tilt_error = 0.05
+
+// A scan line looks like a curve until the patch reaches the next line. So a curve is given this
+// error, which loses to any fair sheet.
+const curve_tilt_error = 0.15
+
+// A patch counts as a line if its variance across is under this share of its variance along.
+const line_ratio = 0.1
+
+// A patch with too few points for a curved fit counts as flat if its variance across the plane is
+// under this share of its least variance within it.
+const flat_ratio = 0.01
+
+// What the cloud looks like near a point. A `sheet` has its normal, and a `curve` has two normals
+// at right angles. A `spot` is a landmark that isn't part of either.
+pub type Shape = sheet(Point) | curve(Point, Point) | spot
+
+// `spread` is the variance of the patch along its longest side, and `tilt_error` is the standard
+// error of its normals.
+pub data Patch { shape: Shape, spread: F64, tilt_error: F64 = F64.infinity() }
+
+// Returns the directions in which a point can't move without leaving the shape.
+pub fn Shape.normals(self) -> List<Point> {
+  match self {
+    :sheet(normal) => [normal]
+    :curve(first, second) => [first, second]
+    :spot => [vec3(1.0, 0.0, 0.0), vec3(0.0, 1.0, 0.0), vec3(0.0, 0.0, 1.0)]
+  }
+}
+
+pub type Surface { pub readonly tree: Tree, samples: List<Tree> }
+
+pub fn Surface.new(points: [Point]) -> Surface {
+  require not points.is_empty()
+
+  // Every fourth point of a scan could be a few of its columns, so the samples are random. The seed
+  // is fixed, so that a call always gives the same answer.
+  var rng = random.new(0), samples = List<Tree>(), size = points.size / thinning
+  while size >= patch_size {
+    samples.push(Tree(rng.sample(points, size)))
+    size /= thinning
+  }
+
+  Surface { tree: Tree(points), samples }
+}
+
+// Returns the smallest patch that can be trusted, or else the one with the least error.
+pub fn Surface.patch_at(self, point: Point) -> Patch {
+  var best = fit_near(@tree, point)
+  for sample in @samples {
+    if best.tilt_error <= trusted_tilt_error { break }
+    wider = fit_near(sample, point)
+    if wider.tilt_error < best.tilt_error { best = wider }
+  }
+
+  best
+}
+
+fn fit_near(tree: Tree, point: Point) -> Patch {
+  // A mesh repeats its corners, which would make a fit look surer than it is.
+  var neighbors = tree.nearest_points(point, patch_size)
+  neighbors.dedup()
+
+  center = centroid(neighbors)
+  var scatter = Symmetric<3>.zero()
+  for neighbor in neighbors { scatter.add_square(parts_of(neighbor - center)) }
+  [thin, middle, long] = axes_of(scatter)
+  spread = long.value / F64(neighbors.size)
+
+  if spread <= 0.0 { return Patch { shape: :spot, spread } }
+  if middle.value < line_ratio * long.value {
+    return Patch {
+      shape: :curve(thin.direction, middle.direction),
+      spread,
+      tilt_error: curve_tilt_error,
+    }
+  }
+
+  // The normal of the best plane is right at the patch's center, which on a curved surface may be
+  // some way from the point.
+  local = neighbors.map(neighbor => {
+    offset = (neighbor - point) / spread.sqrt()
+    vec3(offset.dot(long.direction), offset.dot(middle.direction), offset.dot(thin.direction))
+  })
+
+  if slope_at_origin(local) is some(slope) {
+    normal = thin.direction - long.direction * slope.x - middle.direction * slope.y
+    return Patch { shape: :sheet(normal / normal.length()), spread, tilt_error: slope.error }
+  }
+
+  is_flat = thin.value <= flat_ratio * middle.value
+  Patch { shape: if is_flat { :sheet(thin.direction) } else { :spot }, spread }
+}
+
+// The slope along x and along y, and their combined standard error.
+type Slope { x: F64, y: F64, error: F64 }
+
+// Fits z as a quadratic in x and y, by least squares. Returns none if the points don't pin one
+// down.
+fn slope_at_origin(points: [Point]) -> Slope? {
+  // With few more points than terms, a close fit could be luck.
+  if points.size < 12 { return none }
+
+  var gram = Symmetric<6>.zero(), moments = [0.0; 6]
+  for point in points {
+    terms = quadratic_terms(point)
+    gram.add_square(terms)
+    for i in 0..6 { moments[i] += terms[i] * point.z }
+  }
+
+  factored = try gram.factored()
+  weights = factored.solve(moments)
+  misfit =
+    math.sum_of(points, point => (math.dot(weights, quadratic_terms(point)) - point.z).powi(2))
+  leverage = factored.solve([0.0, 1.0, 0.0, 0.0, 0.0, 0.0])[1]
+    + factored.solve([0.0, 0.0, 1.0, 0.0, 0.0, 0.0])[2]
+  Slope { x: weights[1], y: weights[2], error: (leverage * misfit / F64(points.size - 6)).sqrt() }
+}
+
+fn quadratic_terms(point: Point) -> [F64; 6] {
+  [1.0, point.x, point.y, point.x * point.x, point.x * point.y, point.y * point.y]
+}

@@ -1,0 +1,112 @@
+// Tests of the package as its users see it.
+import icp { Options, Point, Pose }
+import random
+import vectors { vec3 }
+import ./plain
+import ./shapes {
+  disagreement, hills, lattice_point, moved, nudge, random_point, random_pose, scan,
+}
+
+test "a moved copy is laid back exactly, at any size" {
+  size = each(1e-90, 1.0, 1e90)
+  var rng = random.new(1)
+  target = scan(edit rng, 300, 0.0, (u, v) => hills(u, v) * size)
+  truth = Pose { ..random_pose(edit rng), shift: vec3(size, 0.0, -size) }
+  source = moved(target, truth.inverse())
+  start = truth.then(Pose { rotation: nudge(edit rng, 0.15).rotation })
+
+  found = icp.align(source, target, start, 1.0)
+  expect found.is_converged and found.error < 1e-12 * size
+  expect disagreement(found.pose, truth, source) < 1e-12 * size
+  expect found.pairs.all(pair => pair.source == pair.target)
+}
+
+test "a survey that's far from the origin keeps its precision" {
+  var rng = random.new(2)
+  far = Pose { shift: vec3(500_000.0, 5_000_000.0, 100.0) }
+  local = scan(edit rng, 300, 0.0, hills)
+  (source, target) = (moved(local, nudge(edit rng, 0.1).then(far)), moved(local, far))
+  expect icp.align(source, target, Pose {}, 1.0).error < 1e-8
+}
+
+type Kind = scattered | lattice | line | one_place
+
+fn cloud(edit rng: random.Rng, kind: Kind) -> List<Point> {
+  List.filled_by(1 + rng.below(60), _ => match kind {
+    :scattered => random_point(edit rng)
+    :lattice => lattice_point(edit rng)
+    :line => vec3(1.0, 2.0, 3.0) * rng.normal()
+    :one_place => vec3(0.1, 0.2, 0.3)
+  })
+}
+
+test "the rules hold even for clouds that don't match" (
+  seed: u32,
+  from: Kind,
+  to: Kind,
+  rounds: u8,
+) {
+  var rng = random.new(seed)
+  (source, target) = (cloud(edit rng, from), cloud(edit rng, to))
+  start = if rng.chance(0.5) { Pose {} } else { random_pose(edit rng) }
+  count = 1 + rng.below(source.size)
+  overlap = F64(count) / F64(source.size)
+  found = icp.align(source, target, start, overlap, Options { max_iterations: rounds })
+
+  expect found.pose.rotation.matrix.determinant().is_near(1.0, 1e-12)
+  expect found.error == plain.trimmed_error(source, target, found.pose, count)
+  expect found.error <= plain.trimmed_error(source, target, start, count)
+  expect found.error == icp.trimmed_error(source, target, found.pose, overlap)
+
+  kept = Set.of(found.pairs.map(pair => pair.source))
+  expect found.pairs.size == count and kept.size == count
+  gaps = plain.nearest_gaps(source, target, found.pose)
+  for pair in found.pairs {
+    gap = plain.squared_gap(source[pair.source], found.pose, target[pair.target])
+    expect pair.squared_distance == gap and gap == gaps[pair.source]
+    for index, other in gaps { expect kept.has(index) or other >= gap }
+  }
+}
+
+fn kept_of(size: Size, overlap: F64) -> Size {
+  points = List.filled_by(size, i => vec3(F64(i), 0.0, 0.0))
+  icp.align(points, points, Pose {}, overlap).pairs.size
+}
+
+test kept_of {
+  10, 1.0   => 10
+  10, 0.25  => 3
+  10, 0.24  => 2
+  10, 0.05  => 1
+  100, 0.07 => 7
+  100, 0.29 => 29
+}
+
+test "a search that's cut short says so" {
+  var rng = random.new(3)
+  target = scan(edit rng, 200, 0.0, hills)
+  rounds = each(0, 1)
+  found = icp.align(target, target, nudge(edit rng, 0.3), 1.0, Options { max_iterations: rounds })
+  expect not found.is_converged
+}
+
+const origin = vec3(0.0, 0.0, 0.0)
+
+test "a cloud or a pose that can't be measured is refused" {
+  bad = vec3(0.0, each(F64.nan(), F64.infinity(), -2e100), 0.0)
+  expect icp.align([], [origin], Pose {}, 1.0) fails :empty_source
+  expect icp.align([origin], [], Pose {}, 1.0) fails :empty_target
+  expect icp.align([origin, bad], [origin], Pose {}, 1.0) fails :bad_source_point(1)
+  expect icp.align([origin], [bad, origin], Pose {}, 1.0) fails :bad_target_point(0)
+  expect icp.align([origin], [origin], Pose { shift: bad }, 1.0) fails :bad_shift
+}
+
+test "an overlap or an option that's out of range is refused" {
+  bad = each(F64.nan(), -0.5, 70.0)
+  expect icp.align([origin], [origin], Pose {}, bad) fails :bad_overlap
+  expect icp.align([origin], [origin], Pose {}, 0.0) fails :bad_overlap
+  expect icp.align([origin], [origin], Pose {}, 0.4) fails :no_pairs
+  expect icp.align([origin], [origin], Pose {}, 1.0, Options {
+    tolerance: bad,
+  }) fails :bad_tolerance
+}
