@@ -6,6 +6,7 @@ import ./src/kd_tree { Tree }
 import ./src/pairing { pair_up }
 import ./src/pose
 import ./src/refining
+import ./src/surface { Surface }
 
 pub type Point = pose.Point
 pub type Rotation = pose.Rotation
@@ -17,7 +18,8 @@ pub type Pair = pairing.Pair
 pub const max_coordinate = 1e100
 
 pub data Options {
-  // The search stops after this many rounds of pairing and solving, even if it hasn't converged.
+  // Each stage of the search stops after this many rounds of pairing and solving, even if it hasn't
+  // converged.
   max_iterations: Size = 200,
   // It has converged once a round lowers the error by no more than this share of it.
   tolerance: F64 = 1e-5,
@@ -71,8 +73,8 @@ pub fn align(
   count = check_input(source, target, start, overlap)
   if not 0.0 <= options.tolerance <= 1.0 { fail :bad_tolerance }
 
-  tree = Tree(target)
-  refined = refining.refine(source, tree, start, count, options.max_iterations, options.tolerance)
+  limits = refining.Limits { rounds: options.max_iterations, tolerance: options.tolerance }
+  refined = refining.refine(source, Surface(target), start, count, limits)
   Alignment {
     pose: refined.best.pose,
     pairs: refined.best.pairs,

@@ -93,9 +93,9 @@ pub fn Rotation.inverse(self) -> Rotation { renormalized(@quaternion.inverse()) 
 // Returns the angle of the rotation, from 0 to pi.
 pub fn Rotation.radians(self) -> F64 { @quaternion.to_rotation_vector().length() }
 
-// Makes a rotation from a quaternion whose length is known to be near 1.
+// Makes a rotation from a quaternion that's known to be finite and not 0.
 pub fn renormalized(quaternion: Quat<F64>) -> Rotation {
-  Rotation.from_quaternion(quaternion) catch _ { panic("a unit quaternion is a rotation") }
+  Rotation.from_quaternion(quaternion) catch _ { panic("the quaternion is finite and not 0") }
 }
 
 // A rigid motion. It rotates a point about the origin, and then shifts it.

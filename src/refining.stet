@@ -1,25 +1,45 @@
 // The iteration: pair the points, solve for the motion that fits the pairs, and repeat.
+import ./contacts
+import ./gliding
 import ./kd_tree { Tree }
 import ./pairing { Pairing, pair_up }
 import ./pose { Point, Pose }
 import ./rigid_fit
+import ./surface { Surface }
+
+// Gliding converges in a few rounds where it works at all.
+const max_glides = 12
+
+// A stage ends after this many rounds, or once a round lowers the error by no more than this share.
+pub data Limits { rounds: Size, tolerance: F64 }
 
 pub data Refined { best: Pairing, is_converged: Bool }
 
 pub fn refine(
   source: [Point],
-  target: Tree,
+  target: Surface,
   start: Pose,
   count: Size,
-  max_iterations: Size,
-  tolerance: F64,
+  limits: Limits,
 ) -> Refined {
   require 1 <= count <= source.size
 
-  var best = pair_up(source, target, start, count)
-  for _ in 0..max_iterations {
-    next = pair_up(source, target, fitted_pose(source, target, best), count)
-    is_converged = next.error >= best.error * (1.0 - tolerance)
+  settled = settle(source, target.tree, pair_up(source, target.tree, start, count), limits)
+
+  // Gliding can go astray on a cloud that isn't a surface, so it's only kept if it ends up better.
+  glided = glide(source, target, settled.best, min(max_glides, limits.rounds))
+  resettled = settle(source, target.tree, glided, limits)
+  if resettled.best.error < settled.best.error { resettled } else { settled }
+}
+
+// Pulls each point toward its partner, until that no longer helps.
+fn settle(source: [Point], target: Tree, take first: Pairing, limits: Limits) -> Refined {
+  require 1 <= first.pairs.size <= source.size
+
+  var best = first
+  for _ in 0..limits.rounds {
+    next = pair_up(source, target, fitted_pose(source, target, best), best.pairs.size)
+    is_converged = next.error >= best.error * (1.0 - limits.tolerance)
 
     // With exact numbers a round could never raise the error, but rounding can.
     if next.error < best.error { best = next }
@@ -34,4 +54,23 @@ fn fitted_pose(source: [Point], target: Tree, current: Pairing) -> Pose {
   points = current.pairs.map(pair => current.pose.apply(source[pair.source]))
   partners = current.pairs.map(pair => target.points[pair.target])
   current.pose.then(rigid_fit.best_motion(points, partners))
+}
+
+// Lets the points glide along the surface, until a round moves them by little compared with the
+// error. The error may rise on the way.
+fn glide(source: [Point], target: Surface, take first: Pairing, rounds: Size) -> Pairing {
+  require 1 <= first.pairs.size <= source.size
+
+  var current = first
+  for _ in 0..rounds {
+    touching = contacts.sample(source, target, current)
+    motion = gliding.best_motion(touching)
+    current = pair_up(source, target.tree, current.pose.then(motion), current.pairs.size)
+    is_still = touching.all(
+      contact => (motion.apply(contact.point) - contact.point).length() <= 0.2 * current.error
+    )
+    if is_still { break }
+  }
+
+  current
 }

@@ -98,8 +98,8 @@ fn fit_near(tree: Tree, point: Point) -> Patch {
   // The normal of the best plane is right at the patch's center, which on a curved surface may be
   // some way from the point.
   local = neighbors.map(neighbor => {
-    offset = (neighbor - point) / spread.sqrt()
-    vec3(offset.dot(long.direction), offset.dot(middle.direction), offset.dot(thin.direction))
+    (offset, height) = (neighbor - point, (neighbor - center).dot(thin.direction))
+    vec3(offset.dot(long.direction), offset.dot(middle.direction), height) / spread.sqrt()
   })
 
   if slope_at_origin(local) is some(slope) {

@@ -4,7 +4,7 @@ import random
 import vectors { vec3 }
 import ./plain
 import ./shapes {
-  disagreement, hills, lattice_point, moved, nudge, random_point, random_pose, scan,
+  disagreement, grid, hills, lattice_point, moved, nudge, random_point, random_pose, scan,
 }
 
 test "a moved copy is laid back exactly, at any size" {
@@ -27,6 +27,31 @@ test "a survey that's far from the origin keeps its precision" {
   local = scan(edit rng, 300, 0.0, hills)
   (source, target) = (moved(local, nudge(edit rng, 0.1).then(far)), moved(local, far))
   expect icp.align(source, target, Pose {}, 1.0).error < 1e-8
+}
+
+test "scans that share no points and only partly overlap are aligned, despite outliers" {
+  var rng = random.new(each(0..3))
+
+  // The pose with the least error is only right to about the target's spacing, which is 0.02.
+  target = scan(edit rng, 12_000, 0.002, hills)
+
+  // A quarter of this scan is past the target's edge, and the outliers are above it.
+  surface = scan(edit rng, 900, 0.002, (u, v) => hills(u + 0.5, v))
+  outliers = scan(edit rng, 100, 0.2, (u, v) => vec3(u, v, 1.5))
+  truth = random_pose(edit rng)
+  source = moved(surface + outliers, truth.inverse())
+
+  found = icp.align(source, target, truth.then(nudge(edit rng, 0.1)), 0.65)
+  expect found.is_converged and disagreement(found.pose, truth, source) < 0.02
+  expect found.pairs.size == 650 and found.pairs.all(pair => pair.source < surface.size)
+}
+
+test "scans on a regular grid don't lock together some cells from the right pose" {
+  var rng = random.new(each(0..3))
+  target = grid(50, hills)
+  source = grid(30, (u, v) => hills(0.6 * u, 0.6 * v))
+  found = icp.align(source, target, nudge(edit rng, 0.15), 1.0)
+  expect found.error < 1e-9 and disagreement(found.pose, Pose {}, source) < 1e-9
 }
 
 type Kind = scattered | lattice | line | one_place

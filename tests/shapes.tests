@@ -33,6 +33,14 @@ pub fn scan(edit rng: Rng, size: Size, noise: F64, surface: fn(F64, F64) -> Poin
   })
 }
 
+// Samples a surface at the corners of a grid that has this many cells on a side.
+pub fn grid(cells: Size, surface: fn(F64, F64) -> Point) -> List<Point> {
+  side = cells + 1
+  List.filled_by(side * side, i => {
+    surface(2.0 * F64(i / side) / F64(cells) - 1.0, 2.0 * F64(i % side) / F64(cells) - 1.0)
+  })
+}
+
 // A landscape that fits itself in only one way.
 pub fn hills(u: F64, v: F64) -> Point {
   vec3(u, v, 0.3 * (3.0 * u).sin() * (2.0 * v + 0.5).cos() + 0.2 * (4.0 * v + u).sin())
