@@ -2,6 +2,8 @@
 
 pub module
 
+import ./src/contacts
+import ./src/freedom
 import ./src/kd_tree { Tree }
 import ./src/pairing { pair_up }
 import ./src/pose
@@ -13,6 +15,9 @@ pub type Rotation = pose.Rotation
 pub type NotARotation = pose.NotARotation
 pub type Pose = pose.Pose
 pub type Pair = pairing.Pair
+pub type FreeMotion = freedom.FreeMotion
+pub type Slide = freedom.Slide
+pub type Turn = freedom.Turn
 
 // This leaves room to add up squared distances without overflowing an F64.
 pub const max_coordinate = 1e100
@@ -23,6 +28,8 @@ pub data Options {
   max_iterations: Size = 200,
   // It has converged once a round lowers the error by no more than this share of it.
   tolerance: F64 = 1e-5,
+  // A motion is reported as free if less than this share of it goes across the surface.
+  min_grip: F64 = 0.12,
 }
 
 pub data Alignment {
@@ -32,6 +39,8 @@ pub data Alignment {
   pairs: List<Pair>,
   // The root mean square distance of those pairs.
   error: F64,
+  // The motions that the kept pairs can't determine. Along these, the pose is only a guess.
+  free_motions: List<FreeMotion>,
   is_converged: Bool,
 }
 
@@ -44,6 +53,7 @@ pub type Problem =
   | bad_overlap
   | no_pairs
   | bad_tolerance
+  | bad_min_grip
 
 Problem is Shown {
   fn text(self) -> Text {
@@ -57,6 +67,7 @@ Problem is Shown {
       :bad_overlap => "the overlap has to be over 0 and at most 1"
       :no_pairs => "the overlap is too small to keep even one pair"
       :bad_tolerance => "the tolerance has to be from 0 to 1"
+      :bad_min_grip => "min_grip has to be from 0.000001 to 1"
     }
   }
 }
@@ -73,12 +84,19 @@ pub fn align(
   count = check_input(source, target, start, overlap)
   if not 0.0 <= options.tolerance <= 1.0 { fail :bad_tolerance }
 
+  // Rounding alone can give a motion a grip of about 1e-8.
+  if not 1e-6 <= options.min_grip <= 1.0 { fail :bad_min_grip }
+
   limits = refining.Limits { rounds: options.max_iterations, tolerance: options.tolerance }
-  refined = refining.refine(source, Surface(target), start, count, limits)
+  surface = Surface(target)
+  refined = refining.refine(source, surface, start, count, limits)
+  free_motions =
+    freedom.free_motions(contacts.sample(source, surface, refined.best), options.min_grip)
   Alignment {
     pose: refined.best.pose,
     pairs: refined.best.pairs,
     error: refined.best.error,
+    free_motions,
     is_converged: refined.is_converged,
   }
 }

@@ -21,8 +21,9 @@ pub fn best_motion(contacts: [Contact]) -> Pose {
 
   // A turn is measured by how far it moves a typical point, so that it compares with a shift.
   center = centroid(contacts.map(contact => contact.point))
-  spread = math.sum_of(contacts, contact => (contact.point - center).length_squared())
-  radius = if spread > 0.0 { (spread / F64(contacts.size)).sqrt() } else { 1.0 }
+  total = math.sum_of(contacts, contact => (contact.point - center).length_squared())
+  spread = total / F64(contacts.size)
+  radius = if spread > 0.0 { spread.sqrt() } else { 1.0 }
 
   var stiffness = Symmetric<6>.zero(), pull = [0.0; 6]
   for contact in contacts {

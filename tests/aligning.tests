@@ -93,6 +93,34 @@ test "the rules hold even for clouds that don't match" (
   }
 }
 
+test "any mix of huge and tiny coordinates gives finite numbers" (seed: u32, from: Kind, to: Kind) {
+  expect_finite_answer(seed, from, to)
+}
+
+test "a cloud so small that its squares underflow gives finite numbers" {
+  expect_finite_answer(each(11, 749_358_817), :scattered, :one_place)
+}
+
+fn expect_finite_answer(seed: u32, from: Kind, to: Kind) {
+  var rng = random.new(seed)
+  sizes = [1e-320, 1e-162, 1e-150, 1e-8, 1.0, 1e98]
+  clouds = [from, to].map(kind => {
+    stretch = vec3(sizes[rng.below(6)], sizes[rng.below(6)], sizes[rng.below(6)])
+    cloud(edit rng, kind)
+      .map(point => point * if rng.chance(0.1) { vec3(1.0, 1.0, 1.0) } else { stretch })
+  })
+
+  start = Pose { shift: random_point(edit rng) * sizes[rng.below(6)] }
+  found = icp.align(clouds[0], clouds[1], start, 0.5 + 0.5 * rng.float())
+  expect found.error.is_finite() and found.pose.shift.is_finite()
+  for motion in found.free_motions {
+    expect match motion {
+      :slide(slide) => slide.direction.length().is_near(1.0, 1e-9)
+      :turn(turn) => turn.axis.length().is_near(1.0, 1e-9) and turn.through.is_finite()
+    }
+  }
+}
+
 fn kept_of(size: Size, overlap: F64) -> Size {
   points = List.filled_by(size, i => vec3(F64(i), 0.0, 0.0))
   icp.align(points, points, Pose {}, overlap).pairs.size

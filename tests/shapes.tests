@@ -65,3 +65,29 @@ pub fn sphere(u: F64, v: F64) -> Point {
 
 // Whether two unit vectors are within an angle of being the same or opposite.
 pub fn is_parallel(a: Point, b: Point, radians: F64) -> Bool { a.cross(b).length() <= radians }
+
+pub fn cone(u: F64, v: F64) -> Point {
+  radius = 0.6 + 0.4 * v
+  vec3(radius * (pi * u).cos(), radius * (pi * u).sin(), v)
+}
+
+// Corrugated iron, whose ridges run along y.
+pub fn ridges(u: F64, v: F64) -> Point { vec3(u, v, 0.15 * (6.0 * u).sin()) }
+
+// A spiral ramp about the z axis, which rises by 0.3 for each radian.
+pub fn ramp(u: F64, v: F64) -> Point {
+  radius = 0.7 + 0.4 * v
+  vec3(radius * (pi * u).cos(), radius * (pi * u).sin(), 0.3 * pi * u)
+}
+
+// The floor and two walls of a room.
+pub fn corner(u: F64, v: F64) -> Point {
+  (across, along) = ((1.5 * (u + 1.0)).floor_mod(1.0), (v + 1.0) / 2.0)
+  if u < -1.0 / 3.0 {
+    vec3(across, along, 0.0)
+  } else if u < 1.0 / 3.0 {
+    vec3(across, 0.0, along)
+  } else {
+    vec3(0.0, across, along)
+  }
+}

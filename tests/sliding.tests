@@ -1,0 +1,138 @@
+// Tests of the warning about motions that the data can't determine.
+import icp { FreeMotion, Options, Point, Pose, Slide, Turn }
+import random
+import vectors { vec3 }
+import ./shapes { is_close, is_parallel, moved, nudge, random_point, random_pose, scan }
+
+table Form | slides: Size | turns: Size {
+  plane    | 2            | 1
+  sphere   | 0            | 3
+  dome     | 0            | 3
+  cylinder | 1            | 1
+  cone     | 0            | 1
+  ridges   | 1            | 0
+  ramp     | 0            | 1
+  wire     | 1            | 1
+  corner   | 0            | 0
+  hills    | 0            | 0
+}
+
+fn Form.at(self, u: F64, v: F64) -> Point {
+  match self {
+    :plane => shapes.plane(u, v)
+    :sphere => shapes.sphere(u, v)
+    :dome => shapes.sphere(u, 0.8 + 0.2 * v)
+    :cylinder => shapes.cylinder(u, v)
+    :cone => shapes.cone(u, v)
+    :ridges => shapes.ridges(u, v)
+    :ramp => shapes.ramp(u, v)
+    :wire => vec3(0.0, 0.0, u)
+    :corner => shapes.corner(u, v)
+    :hills => shapes.hills(u, v)
+  }
+}
+
+data Free { slides: List<Slide> = [], turns: List<Turn> = [] }
+
+// Aligns two scans of a form that's been scaled and put anywhere, and returns the free motions in
+// the form's own coordinates.
+fn free_of(form: Form, noise: F64 = 0.0, size: F64 = 1.0) -> Free {
+  var rng = random.new(Int(form)), free = Free {}
+  place = random_pose(edit rng)
+  target =
+    moved(scan(edit rng, 1500, noise, (u, v) => form.at(u, v)), place).map(point => point * size)
+  source = scan(edit rng, 300, noise, (u, v) => form.at(u, v)).map(point => point * size)
+  rough = nudge(edit rng, 0.03).then(place)
+  found = icp.align(source, target, Pose { ..rough, shift: rough.shift * size }, 0.9)
+
+  back = place.inverse()
+  for motion in found.free_motions {
+    match motion {
+      :slide(slide) =>
+        free.slides.push(Slide { ..slide, direction: back.rotation.apply(slide.direction) })
+      :turn(turn) => {
+        (axis, through) = (back.rotation.apply(turn.axis), back.apply(turn.through / size))
+        free.turns.push(Turn { ..turn, axis, through, pitch: turn.pitch / size })
+      }
+    }
+  }
+
+  free
+}
+
+const up = vec3(0.0, 0.0, 1.0)
+
+fn is_about_z(turn: Turn) -> Bool {
+  is_parallel(turn.axis, up, 0.03) and turn.through.cross(up).length() < 0.03
+}
+
+test "each form has just the free motions of its symmetry, with or without noise" {
+  form = each(Form.all)
+  free = free_of(form, each(0.0, 0.015))
+  expect (free.slides.size, free.turns.size) == (form.slides, form.turns)
+}
+
+test "the unit of length makes no difference" {
+  form = each(Form.cylinder, Form.corner)
+  free = free_of(form, 0.005, each(1e-90, 1000.0, 1e90))
+  expect (free.slides.size, free.turns.size) == (form.slides, form.turns)
+}
+
+test "a plane slides within itself, and turns about its normal" {
+  free = free_of(:plane)
+  expect is_parallel(free.slides[0].direction.cross(free.slides[1].direction), up, 1e-6)
+  expect is_parallel(free.turns[0].axis, up, 1e-6)
+}
+
+test "a pipe slides along its axis, and turns about it" {
+  free = free_of(each(Form.cylinder, Form.wire))
+  expect is_parallel(free.slides[0].direction, up, 0.01) and is_about_z(free.turns[0])
+}
+
+test "a dome turns about the center of its sphere, and not that of its points" {
+  for turn in free_of(:dome).turns {
+    expect is_close(turn.through.cross(turn.axis), Point.zero(), 0.01) and turn.pitch.abs() < 0.01
+  }
+}
+
+test "a spiral ramp turns like a screw" {
+  turn = free_of(:ramp).turns[0]
+  expect is_about_z(turn) and turn.pitch.is_near(0.3, 0.01)
+}
+
+test "only the kept pairs count, so a patch of floor slides although its room has walls" {
+  var rng = random.new(1)
+  room = scan(edit rng, 6000, 0.0, shapes.corner)
+  floor = scan(edit rng, 200, 0.0, (u, v) => vec3(0.6 + 0.2 * u, 0.6 + 0.2 * v, 0.0))
+  expect icp.align(floor, room, Pose {}, 1.0).free_motions.size == 3
+}
+
+test "a line of points on a floor can also roll" {
+  var rng = random.new(2)
+  floor = scan(edit rng, 1000, 0.0, shapes.plane)
+  line = scan(edit rng, 50, 0.001, (u, _) => vec3(0.8 * u, 0.0, 0.0))
+  expect icp.align(line, floor, Pose {}, 1.0).free_motions.size == 4
+}
+
+test "too few pairs leave motions free, whatever the surface" {
+  var rng = random.new(3)
+  target = scan(edit rng, 1000, 0.0, shapes.hills)
+  count = each(1..6)
+  expect icp.align(target[..count], target, Pose {}, 1.0).free_motions.size >= 6 - count
+}
+
+test "scattered points and landmarks are held, but one alone can turn" {
+  var rng = random.new(4)
+  size = each(1, 8, 300)
+  points = List.filled_by(size, _ => random_point(edit rng))
+  expect icp.align(points, points, Pose {}, 1.0).free_motions.size == if size == 1 { 3 } else { 0 }
+}
+
+test "min_grip sets how gentle a slope still holds" {
+  var rng = random.new(5)
+  gentle = scan(edit rng, 500, 0.0, (u, v) => shapes.hills(u, v) * vec3(1.0, 1.0, 0.1))
+  expect icp.align(gentle, gentle, Pose {}, 1.0).free_motions.size == 3
+  expect icp.align(gentle, gentle, Pose {}, 1.0, Options { min_grip: 0.01 }).free_motions.is_empty()
+  bad = Options { min_grip: each(F64.nan(), 0.0, 1.5) }
+  expect icp.align(gentle, gentle, Pose {}, 1.0, bad) fails :bad_min_grip
+}
