@@ -44,6 +44,19 @@ pub data Alignment {
   is_converged: Bool,
 }
 
+// Says in words why the pose shouldn't be taken as it is, or returns none if there's no such
+// reason.
+pub fn Alignment.warning(self) -> Text? {
+  claim (result is none) == (@free_motions.is_empty() and @is_converged)
+
+  var reasons = @free_motions.map(motion => "it can {motion}")
+  if not @is_converged {
+    reasons.push("it was still moving after max_iterations rounds")
+  }
+
+  if reasons.is_empty() { none } else { "the pose isn't certain: {reasons.join("; ")}" }
+}
+
 pub type Problem =
   | empty_source
   | empty_target

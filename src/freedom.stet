@@ -22,6 +22,29 @@ pub type FreeMotion = slide(Slide) | turn(Turn)
 pub data Slide { direction: Point, grip: F64 }
 pub data Turn { axis: Point, through: Point, pitch: F64, grip: F64 }
 
+FreeMotion is Shown {
+  fn text(self) -> Text {
+    match self {
+      :slide(slide) => "slide along {rounded(slide.direction)}"
+      :turn(turn) => {
+        advance = if turn.pitch.round_to(3) == 0.0 {
+          ""
+        } else {
+          ", advancing {turn.pitch.round_to(3)} a radian"
+        }
+
+        "turn about {rounded(turn.axis)} through {rounded(turn.through)}{advance}"
+      }
+    }
+  }
+}
+
+fn rounded(point: Point) -> Text {
+  // Adding 0 turns -0 into 0.
+  Point { x, y, z } = point.map(part => part.round_to(3) + 0.0)
+  "({x}, {y}, {z})"
+}
+
 // One direction in which one point is held. `arm` goes to the point from the contacts' center.
 type Hold { arm: Point, normal: Point }
 

@@ -141,6 +141,8 @@ test "a search that's cut short says so" {
   rounds = each(0, 1)
   found = icp.align(target, target, nudge(edit rng, 0.3), 1.0, Options { max_iterations: rounds })
   expect not found.is_converged
+  expect found.warning()
+    == "the pose isn't certain: it was still moving after max_iterations rounds"
 }
 
 const origin = vec3(0.0, 0.0, 0.0)

@@ -136,3 +136,13 @@ test "min_grip sets how gentle a slope still holds" {
   bad = Options { min_grip: each(F64.nan(), 0.0, 1.5) }
   expect icp.align(gentle, gentle, Pose {}, 1.0, bad) fails :bad_min_grip
 }
+
+test "the warning names each free motion" {
+  floor = shapes.grid(10, shapes.plane)
+  expect icp.align(floor, floor, Pose {}, 1.0).warning()
+    == "the pose isn't certain: it can slide along (1, 0, 0); it can slide along (0, 1, 0); it can turn about (0, 0, 1) through (0, 0, 0)"
+
+  screw: FreeMotion =
+    :turn(Turn { axis: up, through: vec3(-1e-9, 2.0, 0.0), pitch: 0.3, grip: 0.0 })
+  expect "{screw}" == "turn about (0, 0, 1) through (0, 2, 0), advancing 0.3 a radian"
+}
