@@ -1,4 +1,5 @@
 // The iteration: pair the points, solve for the motion that fits the pairs, and repeat.
+import random
 import ./contacts
 import ./gliding
 import ./kd_tree { Tree }
@@ -6,6 +7,10 @@ import ./pairing { Pairing, pair_up }
 import ./pose { Point, Pose }
 import ./rigid_fit
 import ./surface { Surface }
+
+// A search for more pairs than this begins on a sample, which has one in `thinning` of the points.
+const max_direct_pairs = 8000
+const thinning = 8
 
 // Gliding converges in a few rounds where it works at all.
 const max_glides = 12
@@ -24,12 +29,34 @@ pub fn refine(
 ) -> Refined {
   require 1 <= count <= source.size
 
-  settled = settle(source, target.tree, pair_up(source, target.tree, start, count), limits)
+  at_start = pair_up(source, target.tree, start, count)
+  if count > max_direct_pairs {
+    ahead = pair_up(source, target.tree, head_start(source, target, start, count, limits), count)
+    return settle(
+      source,
+      target.tree,
+      if ahead.error < at_start.error { ahead } else { at_start },
+      limits,
+    )
+  }
+
+  settled = settle(source, target.tree, at_start, limits)
 
   // Gliding can go astray on a cloud that isn't a surface, so it's only kept if it ends up better.
   glided = glide(source, target, settled.best, min(max_glides, limits.rounds))
   resettled = settle(source, target.tree, glided, limits)
   if resettled.best.error < settled.best.error { resettled } else { settled }
+}
+
+// Aligns a sample of the source. That does most of the rounds at a fraction of their cost.
+fn head_start(source: [Point], target: Surface, start: Pose, count: Size, limits: Limits) -> Pose {
+  require thinning <= count <= source.size
+
+  // One point is picked from each run, which keeps a scan's order but can't pick out one column.
+  var rng = random.new(0)
+  sample =
+    List.filled_by(source.size / thinning, run => source[run * thinning + rng.below(thinning)])
+  refine(sample, target, start, count / thinning, limits).best.pose
 }
 
 // Pulls each point toward its partner, until that no longer helps.

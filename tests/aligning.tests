@@ -75,6 +75,18 @@ test "the rules hold even for clouds that don't match" (
   (source, target) = (cloud(edit rng, from), cloud(edit rng, to))
   start = if rng.chance(0.5) { Pose {} } else { random_pose(edit rng) }
   count = 1 + rng.below(source.size)
+  _ = checked_pose(source, target, start, count, rounds)
+}
+
+test "the rules hold for a source that's first aligned by a sample, even from the best start" {
+  var rng = random.new(4)
+  (source, target) = (scan(edit rng, 20_000, 0.01, hills), scan(edit rng, 40, 0.0, hills))
+  best = checked_pose(source, target, nudge(edit rng, 0.2), 17_001, 200)
+  _ = checked_pose(source, target, best, 17_001, 1)
+}
+
+// Aligns the clouds, and checks the answer against the plain version.
+fn checked_pose(source: [Point], target: [Point], start: Pose, count: Size, rounds: Size) -> Pose {
   overlap = F64(count) / F64(source.size)
   found = icp.align(source, target, start, overlap, Options { max_iterations: rounds })
 
@@ -89,8 +101,11 @@ test "the rules hold even for clouds that don't match" (
   for pair in found.pairs {
     gap = plain.squared_gap(source[pair.source], found.pose, target[pair.target])
     expect pair.squared_distance == gap and gap == gaps[pair.source]
-    for index, other in gaps { expect kept.has(index) or other >= gap }
   }
+
+  farthest_kept = found.pairs.map(pair => pair.squared_distance).max() else panic("no pairs")
+  for index, gap in gaps { expect kept.has(index) or gap >= farthest_kept }
+  found.pose
 }
 
 test "any mix of huge and tiny coordinates gives finite numbers" (seed: u32, from: Kind, to: Kind) {
