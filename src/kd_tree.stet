@@ -1,6 +1,7 @@
 // A k-d tree, which finds the nearest point of a cloud without looking at most of the others.
 import parallel
 import sorted
+import vectors { Axis }
 import ./pose { Point }
 
 const leaf_size = 16
@@ -11,6 +12,9 @@ const parallel_size = 8192
 // The entries are the points in the tree's order, and each node covers a range of them. A node
 // comes after its children, so the root is last.
 pub type Tree { pub readonly points: List<Point>, entries: List<Entry>, nodes: List<Node> }
+  claim not @points.is_empty() and lists_each(@entries, @points)
+  claim not @nodes.is_empty() and are_sound(@nodes, @entries)
+  claim @nodes[@nodes.size - 1].start == 0 and @nodes[@nodes.size - 1].end == @entries.size
 
 type Entry { point: Point, index: Size }
 type Node { bounds: Bounds, start: Size, end: Size, children: (Size, Size)? }
@@ -21,9 +25,10 @@ pub data Neighbor { index: Size, squared_distance: F64 }
 
 pub fn squared_distance(a: Point, b: Point) -> F64 { (a - b).length_squared() }
 
-// The points have to be finite.
 pub fn Tree.new(points: [Point]) -> Tree {
   require not points.is_empty()
+  require every point in points { point.is_finite() }
+  claim identical(result.points, points)
 
   var entries = List.filled_by(points.size, index => Entry { point: points[index], index })
   arrange(edit entries)
@@ -33,28 +38,72 @@ pub fn Tree.new(points: [Point]) -> Tree {
 }
 
 // Splits the entries in half across their longest side, and then each half in the same way.
+// allow(may-not-terminate): each call has half of the entries.
 fn arrange(edit entries: [Entry]) {
+  claim is_permutation(entries, old entries)
+
   if entries.size <= leaf_size { return }
 
   bounds = bounds_of(entries)
+  axis = (bounds.high - bounds.low).dominant_axis()
   middle = entries.size / 2
-  match (bounds.high - bounds.low).dominant_axis() {
-    0 => sorted.select_nth(edit entries, middle, (a, b) => a.point.x < b.point.x)
-    1 => sorted.select_nth(edit entries, middle, (a, b) => a.point.y < b.point.y)
-    else => sorted.select_nth(edit entries, middle, (a, b) => a.point.z < b.point.z)
-  }
+  split_at(edit entries, axis, nth_coordinate(entries, axis, middle))
 
-  if entries.size < parallel_size {
-    arrange(edit entries[..middle])
-    arrange(edit entries[middle..])
+  spec split = entries
+  arrange_both(edit entries[..middle], edit entries[middle..])
+  proof halves_are_permuted(entries, split, middle)
+  proof permutation_transitive(entries, split, old entries)
+}
+
+fn arrange_both(edit left: [Entry], edit right: [Entry]) {
+  claim is_permutation(left, old left) and is_permutation(right, old right)
+
+  if left.size + right.size < parallel_size {
+    arrange(edit left)
+    arrange(edit right)
   } else {
-    parallel.parts(edit entries, [0, middle, entries.size], (_, edit half) => arrange(edit half))
+    _ = parallel.both_complete(() => arrange(edit left), () => arrange(edit right))
+  }
+}
+
+fn nth_coordinate(entries: [Entry], axis: Axis, n: Size) -> F64 {
+  var coordinates = entries.map(entry => entry.point.component(axis))
+  sorted.select_nth(edit coordinates, n, (a, b) => a < b)
+  coordinates[n]
+}
+
+// Puts the entries that are below the pivot first, and those that are above it last.
+fn split_at(edit entries: [Entry], axis: Axis, pivot: F64) {
+  claim is_permutation(entries, old entries)
+
+  var below = 0, at = 0, above = entries.size
+  while at < above {
+    invariant 0 <= below <= at and above <= entries.size and is_permutation(entries, old entries)
+
+    coordinate = entries[at].point.component(axis)
+    if coordinate > pivot {
+      above -= 1
+      entries.swap(at, above)
+    } else {
+      if coordinate < pivot {
+        entries.swap(at, below)
+        below += 1
+      }
+
+      at += 1
+    }
   }
 }
 
 // Adds a node for a range of entries, after all the nodes below it, and returns its position.
 fn add_nodes(edit nodes: List<Node>, entries: [Entry], start: Size, end: Size) -> Size {
   require start < end <= entries.size
+  proved require are_sound(nodes, entries), every entry in entries { entry.point.is_finite() }
+  decreases end - start
+  claim are_sound(nodes, entries)
+  claim result == nodes.size - 1 and result >= old nodes.size
+  claim nodes[result].start == start and nodes[result].end == end
+  claim every at in 0..old nodes.size { identical(nodes[at], (old nodes)[at]) }
 
   if end - start <= leaf_size {
     nodes.push(Node { bounds: bounds_of(entries[start..end]), start, end, children: none })
@@ -71,6 +120,7 @@ fn add_nodes(edit nodes: List<Node>, entries: [Entry], start: Size, end: Size) -
 
 fn bounds_of(entries: [Entry]) -> Bounds {
   require not entries.is_empty()
+  claim if entries.all(entry => entry.point.is_finite()) { encloses(result, entries) }
 
   var bounds = Bounds { low: entries[0].point, high: entries[0].point }
   for entry in entries {
@@ -85,13 +135,15 @@ fn Bounds.joined(self, other: Bounds) -> Bounds {
 }
 
 fn Bounds.squared_distance(self, query: Point) -> F64 {
-  closest = Point {
+  squared_distance(query, @closest_to(query))
+}
+
+fn Bounds.closest_to(self, query: Point) -> Point {
+  Point {
     x: closest_between(query.x, @low.x, @high.x),
     y: closest_between(query.y, @low.y, @high.y),
     z: closest_between(query.z, @low.z, @high.z),
   }
-
-  squared_distance(query, closest)
 }
 
 fn closest_between(value: F64, low: F64, high: F64) -> F64 {
@@ -101,13 +153,22 @@ fn closest_between(value: F64, low: F64, high: F64) -> F64 {
 
 // Returns the nearest point, or any one of those that tie. The query has to be finite.
 pub fn Tree.nearest(self, query: Point) -> Neighbor {
+  claim is_measured(result, query, @points)
+  claim every point in @points { not squared_distance(query, point) < result.squared_distance }
+
   var best = Neighbor { index: 0, squared_distance: squared_distance(query, @points[0]) }
   @search(@nodes.size - 1, query, edit best)
   best
 }
 
 // Replaces `best` if the node has a nearer point.
+// allow(may-not-terminate): a child has half of its parent's entries.
 fn Tree.search(self, at: Size, query: Point, edit best: Neighbor) {
+  proved require at < @nodes.size, is_measured(best, query, @points)
+  claim is_measured(best, query, @points)
+  claim identical(best, old best) or best.squared_distance < old best.squared_distance
+  claim has_none_nearer(@entries, @nodes[at].start, @nodes[at].end, query, best.squared_distance)
+
   node = @nodes[at]
   (left, right) = node.children else {
     for entry in @entries[node.start..node.end] {
@@ -119,6 +180,9 @@ fn Tree.search(self, at: Size, query: Point, edit best: Neighbor) {
 
     return
   }
+
+  proof bounds_are_no_farther(@nodes[left], @entries, query)
+  proof bounds_are_no_farther(@nodes[right], @entries, query)
 
   // Searching the nearer child first usually rules out the other.
   to_left = @nodes[left].bounds.squared_distance(query)
@@ -142,6 +206,7 @@ pub fn Tree.nearest_points(self, query: Point, count: Size) -> List<Point> {
 }
 
 // Merges a node's points into `found`, which is kept in order and no longer than `count`.
+// allow(may-not-terminate): a child has half of its parent's entries.
 fn Tree.gather(self, at: Size, query: Point, count: Size, edit found: List<Neighbor>) {
   node = @nodes[at]
   if found.size == count
@@ -165,4 +230,131 @@ fn Tree.gather(self, at: Size, query: Point, count: Size, edit found: List<Neigh
     @nodes[left].bounds.squared_distance(query) <= @nodes[right].bounds.squared_distance(query)
   @gather(if is_left_nearer { left } else { right }, query, count, edit found)
   @gather(if is_left_nearer { right } else { left }, query, count, edit found)
+}
+
+// The rest is for the proofs. They allow for rounding, so the search is exact.
+
+// The entries are the points, each with its index, and none is left out.
+spec fn lists_each(entries: [Entry], points: [Point]) -> Bool {
+  (every entry in entries {
+    entry.index < points.size and identical(entry.point, points[entry.index])
+  })
+    and every point in points {
+      any entry in entries { identical(entry.point, point) }
+    }
+}
+
+// Each node's bounds hold its entries, and its children divide them in two.
+spec fn are_sound(nodes: [Node], entries: [Entry]) -> Bool {
+  every at, node in nodes {
+    holds_its_entries(node, entries)
+      and if node.children is some((left, right)) {
+        left < at
+          and right < at
+          and nodes[left].start == node.start
+          and nodes[left].end == nodes[right].start
+          and nodes[right].end == node.end
+      }
+  }
+}
+
+spec fn holds_its_entries(node: Node, entries: [Entry]) -> Bool {
+  node.start < node.end <= entries.size
+    and every i in node.start..node.end { is_inside(entries[i].point, node.bounds) }
+}
+
+spec fn encloses(bounds: Bounds, entries: [Entry]) -> Bool {
+  every entry in entries { is_inside(entry.point, bounds) }
+}
+
+spec fn is_inside(point: Point, bounds: Bounds) -> Bool {
+  point.is_finite()
+    and bounds.low.x <= point.x <= bounds.high.x
+    and bounds.low.y <= point.y <= bounds.high.y
+    and bounds.low.z <= point.z <= bounds.high.z
+}
+
+pub spec fn is_measured(neighbor: Neighbor, query: Point, points: [Point]) -> Bool {
+  neighbor.index < points.size
+    and identical(neighbor.squared_distance, squared_distance(query, points[neighbor.index]))
+}
+
+spec fn has_none_nearer(entries: [Entry], start: Int, end: Int, query: Point, limit: F64) -> Bool {
+  every i, entry in entries {
+    if start <= i < end { not squared_distance(query, entry.point) < limit }
+  }
+}
+
+proof fn halves_are_permuted(after: [Entry], before: [Entry], middle: Int) {
+  require 0 <= middle <= after.size, after.size == before.size
+  require is_permutation(after[..middle], before[..middle]),
+    is_permutation(after[middle..], before[middle..])
+  claim is_permutation(after, before)
+
+  prove identical(after, after[..middle] + after[middle..])
+  prove identical(before, before[..middle] + before[middle..])
+}
+
+// A node can be skipped if its bounds aren't within the limit, since none of its points is either.
+proof fn bounds_are_no_farther(node: Node, entries: [Entry], query: Point) {
+  require holds_its_entries(node, entries)
+  claim every i in node.start..node.end {
+    is_no_farther(node.bounds.squared_distance(query), squared_distance(query, entries[i].point))
+  } by {
+    point_is_no_nearer(entries[i].point, node.bounds, query)
+  }
+}
+
+// An infinity or a NaN is never nearer than anything, so it needs no bound.
+spec fn is_no_farther(bound: F64, actual: F64) -> Bool {
+  if actual < F64.infinity() { 0.0 <= bound <= actual }
+}
+
+proof fn point_is_no_nearer(point: Point, bounds: Bounds, query: Point) {
+  require is_inside(point, bounds)
+  claim is_no_farther(bounds.squared_distance(query), squared_distance(query, point))
+
+  closest = bounds.closest_to(query)
+  (near, far) = (query - closest, query - point)
+  along_one_axis(query.x, bounds.low.x, point.x, bounds.high.x)
+  along_one_axis(query.y, bounds.low.y, point.y, bounds.high.y)
+  along_one_axis(query.z, bounds.low.z, point.z, bounds.high.z)
+  sums_keep_order(near.x * near.x, far.x * far.x, near.y * near.y, far.y * far.y)
+  sums_keep_order(
+    near.x * near.x + near.y * near.y,
+    far.x * far.x + far.y * far.y,
+    near.z * near.z,
+    far.z * far.z,
+  )
+}
+
+proof fn along_one_axis(query: F64, low: F64, point: F64, high: F64) {
+  require low <= point <= high, point.is_finite()
+
+  spec near = query - closest_between(query, low, high)
+  spec far = query - point
+  claim is_no_farther(near * near, far * far)
+
+  if far.is_finite() { squares_keep_order(near, far) }
+}
+
+proof fn squares_keep_order(a: F64, b: F64) {
+  require 0.0 <= a <= b or b <= a <= 0.0, b.is_finite()
+  claim 0.0 <= a * a <= b * b
+
+  if a > 0.0 {
+    prove a * a <= b * a and a * b <= b * b
+  } else if a < 0.0 {
+    prove a * a <= b * a and a * b <= b * b
+  }
+}
+
+proof fn sums_keep_order(a: F64, b: F64, c: F64, d: F64) {
+  require is_no_farther(a, b), is_no_farther(c, d)
+  claim is_no_farther(a + c, b + d)
+
+  if b.is_finite() and d.is_finite() {
+    prove a + c <= b + c
+    prove b + c <= b + d
+  }
 }
