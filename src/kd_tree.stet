@@ -154,10 +154,14 @@ fn closest_between(value: F64, low: F64, high: F64) -> F64 {
 // Returns the nearest point, or any one of those that tie. The query has to be finite.
 pub fn Tree.nearest(self, query: Point) -> Neighbor {
   claim is_measured(result, query, @points)
-  claim every point in @points { not squared_distance(query, point) < result.squared_distance }
+  claim is_least(result.squared_distance, query, @points)
 
   var best = Neighbor { index: 0, squared_distance: squared_distance(query, @points[0]) }
   @search(@nodes.size - 1, query, edit best)
+  prove every point in @points { squared_distance(query, point).is_nan() == has_nan(query) } by {
+    nan_comes_from_query(query, point)
+  }
+
   best
 }
 
@@ -272,6 +276,20 @@ spec fn is_inside(point: Point, bounds: Bounds) -> Bool {
     and bounds.low.x <= point.x <= bounds.high.x
     and bounds.low.y <= point.y <= bounds.high.y
     and bounds.low.z <= point.z <= bounds.high.z
+}
+
+// No point is nearer to the query than this. Only a query with a NaN has no such distance.
+pub spec fn is_least(least: F64, query: Point, points: [Point]) -> Bool {
+  every point in points {
+    squared_distance(query, point).is_nan() or least <= squared_distance(query, point)
+  }
+}
+
+spec fn has_nan(point: Point) -> Bool { point.x.is_nan() or point.y.is_nan() or point.z.is_nan() }
+
+proof fn nan_comes_from_query(query: Point, point: Point) {
+  require point.is_finite()
+  claim squared_distance(query, point).is_nan() == has_nan(query)
 }
 
 pub spec fn is_measured(neighbor: Neighbor, query: Point, points: [Point]) -> Bool {
