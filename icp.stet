@@ -5,12 +5,14 @@ pub module
 import ./src/contacts
 import ./src/freedom
 import ./src/kd_tree { Tree }
-import ./src/pairing { pair_up }
+import ./src/pairing { holds_for_copy, pair_up }
 import ./src/pose
 import ./src/refining
 import ./src/surface { Surface }
 
 pub type Point = pose.Point
+
+// Every Rotation is proved to be a proper one, which neither mirrors nor scales.
 pub type Rotation = pose.Rotation
 pub type NotARotation = pose.NotARotation
 pub type Pose = pose.Pose
@@ -94,6 +96,33 @@ pub fn align(
   overlap: F64,
   options: Options = Options {},
 ) -> Alignment fails Problem {
+  claim succeeds
+    == (is_usable(source, target, start, overlap)
+      and 0.0 <= options.tolerance <= 1.0
+      and 1e-6 <= options.min_grip <= 1.0)
+
+  // The pose is either the start or has a lower error, and the error that's reported is its own.
+  claim if succeeds {
+    if trimmed_error(source, target, start, overlap) returns before {
+      identical(result.pose, start) or result.error < before
+    }
+  }
+
+  claim if succeeds {
+    if trimmed_error(source, target, result.pose, overlap) returns after {
+      identical(result.error, after)
+    }
+  }
+
+  // The requested number of pairs is kept, and they're the closest ones.
+  claim if succeeds {
+    F64(result.pairs.size) == (overlap * F64(source.size)).round()
+  }
+
+  claim if succeeds {
+    pairing.are_trimmed(result.pairs, result.error, source, target, result.pose)
+  }
+
   count = check_input(source, target, start, overlap)
   if not 0.0 <= options.tolerance <= 1.0 { fail :bad_tolerance }
 
@@ -103,6 +132,7 @@ pub fn align(
   limits = refining.Limits { rounds: options.max_iterations, tolerance: options.tolerance }
   surface = Surface(target)
   refined = refining.refine(source, surface, start, count, limits)
+  proof holds_for_copy(refined.best, source, surface.tree.points, target)
   free_motions =
     freedom.free_motions(contacts.sample(source, surface, refined.best), options.min_grip)
   Alignment {
@@ -117,12 +147,19 @@ pub fn align(
 // Returns the error that `align` minimizes, for any pose.
 pub fn trimmed_error(source: [Point], target: [Point], at: Pose, overlap: F64) -> F64
     fails Problem {
+  claim succeeds == is_usable(source, target, at, overlap)
+
   count = check_input(source, target, at, overlap)
   pair_up(source, Tree(target), at, count).error
 }
 
 // Returns how many pairs to keep.
 fn check_input(source: [Point], target: [Point], start: Pose, overlap: F64) -> Size fails Problem {
+  claim succeeds == is_usable(source, target, start, overlap)
+  claim if succeeds {
+    1 <= result <= source.size and F64(result) == (overlap * F64(source.size)).round()
+  }
+
   if source.is_empty() { fail :empty_source }
   if target.is_empty() { fail :empty_target }
   if source.find_where(point => not is_in_range(point)) is some(index) {
@@ -135,11 +172,23 @@ fn check_input(source: [Point], target: [Point], start: Pose, overlap: F64) -> S
 
   if not is_in_range(start.shift) { fail :bad_shift }
   if not 0.0 < overlap <= 1.0 { fail :bad_overlap }
-  (overlap * F64(source.size)).round().to_int(1, source.size) else fail :no_pairs
+  share = (overlap * F64(source.size)).round()
+  if share < 1.0 { fail :no_pairs }
+  share.to_int(1, source.size) else panic("an overlap of 1 keeps every point, and no more")
 }
 
 fn is_in_range(point: Point) -> Bool {
   point.x.abs() <= max_coordinate
     and point.y.abs() <= max_coordinate
     and point.z.abs() <= max_coordinate
+}
+
+spec fn is_usable(source: [Point], target: [Point], start: Pose, overlap: F64) -> Bool {
+  not source.is_empty()
+    and not target.is_empty()
+    and (every point in source { is_in_range(point) })
+    and (every point in target { is_in_range(point) })
+    and is_in_range(start.shift)
+    and 0.0 < overlap <= 1.0
+    and (overlap * F64(source.size)).round() >= 1.0
 }

@@ -15,10 +15,7 @@ pub data Pairing { pose: Pose, pairs: List<Pair>, error: F64 }
 pub fn pair_up(source: [Point], target: Tree, pose: Pose, count: Size) -> Pairing {
   require 1 <= count <= source.size
   claim identical(result.pose, pose) and result.pairs.size == count
-  claim are_nearest(result.pairs, source, target.points, pose)
-  claim are_distinct(result.pairs) and are_closest_first(result.pairs)
-  claim none_closer_is_dropped(result.pairs, source, target.points, pose)
-  claim identical(result.error, root_mean_square(result.pairs))
+  claim are_trimmed(result.pairs, result.error, source, target.points, pose)
 
   var pairs = parallel.filled_by(source.size, index => {
     nearest = target.nearest(pose.apply(source[index]))
@@ -36,17 +33,35 @@ fn is_closer(a: Pair, b: Pair) -> Bool {
   not (a.squared_distance >= b.squared_distance or a.squared_distance.is_nan())
 }
 
-pub fn root_mean_square(pairs: [Pair]) -> F64 {
+fn root_mean_square(pairs: [Pair]) -> F64 {
   var total = 0.0
   for pair in pairs { total += pair.squared_distance }
   (total / F64(pairs.size)).sqrt()
 }
 
-// Each pair joins a point of the source to a nearest point of the target, and has their distance.
-pub spec fn are_nearest(pairs: [Pair], source: [Point], target: [Point], pose: Pose) -> Bool {
-  every pair in pairs { is_nearest(pair, source, target, pose) }
+// What the package promises of the pairs and the error that it returns with a pose.
+pub spec fn are_trimmed(
+  pairs: [Pair],
+  error: F64,
+  source: [Point],
+  target: [Point],
+  pose: Pose,
+) -> Bool {
+  (every pair in pairs { is_nearest(pair, source, target, pose) })
+    and are_distinct(pairs)
+    and are_closest_first(pairs)
+    and none_closer_is_dropped(pairs, source, target, pose)
+    and identical(error, root_mean_square(pairs))
 }
 
+// The tree has its own copy of the target.
+pub proof fn holds_for_copy(pairing: Pairing, source: [Point], copied: [Point], target: [Point]) {
+  require identical(copied, target),
+    are_trimmed(pairing.pairs, pairing.error, source, copied, pairing.pose)
+  claim are_trimmed(pairing.pairs, pairing.error, source, target, pairing.pose)
+}
+
+// The pair joins a point of the source to a nearest point of the target, and has their distance.
 spec fn is_nearest(pair: Pair, source: [Point], target: [Point], pose: Pose) -> Bool {
   pair.source < source.size
     and pair.target < target.size
@@ -57,20 +72,20 @@ spec fn is_nearest(pair: Pair, source: [Point], target: [Point], pose: Pose) -> 
     and is_least(pair.squared_distance, pose.apply(source[pair.source]), target)
 }
 
-pub spec fn are_distinct(pairs: [Pair]) -> Bool {
+spec fn are_distinct(pairs: [Pair]) -> Bool {
   every j in 0..pairs.size {
     every i in 0..j { pairs[i].source != pairs[j].source }
   }
 }
 
-pub spec fn are_closest_first(pairs: [Pair]) -> Bool {
+spec fn are_closest_first(pairs: [Pair]) -> Bool {
   every j in 0..pairs.size {
     every i in 0..j { not pairs[j].squared_distance < pairs[i].squared_distance }
   }
 }
 
 // A point that was dropped isn't closer to any point of the target than a kept pair is.
-pub spec fn none_closer_is_dropped(
+spec fn none_closer_is_dropped(
   pairs: [Pair],
   source: [Point],
   target: [Point],

@@ -3,7 +3,7 @@ import random
 import ./contacts
 import ./gliding
 import ./kd_tree { Tree }
-import ./pairing { Pairing, pair_up }
+import ./pairing { Pairing, are_trimmed, pair_up }
 import ./pose { Point, Pose }
 import ./rigid_fit
 import ./surface { Surface }
@@ -20,6 +20,7 @@ pub data Limits { rounds: Size, tolerance: F64 }
 
 pub data Refined { best: Pairing, is_converged: Bool }
 
+// allow(may-not-terminate): each sample has an eighth of the points of the last.
 pub fn refine(
   source: [Point],
   target: Surface,
@@ -28,6 +29,8 @@ pub fn refine(
   limits: Limits,
 ) -> Refined {
   require 1 <= count <= source.size
+  claim is_genuine(result.best, source, target.tree, count)
+  claim is_no_worse(result.best, pair_up(source, target.tree, start, count))
 
   at_start = pair_up(source, target.tree, start, count)
   if count > max_direct_pairs {
@@ -62,9 +65,15 @@ fn head_start(source: [Point], target: Surface, start: Pose, count: Size, limits
 // Pulls each point toward its partner, until that no longer helps.
 fn settle(source: [Point], target: Tree, take first: Pairing, limits: Limits) -> Refined {
   require 1 <= first.pairs.size <= source.size
+  proved require is_genuine(first, source, target, first.pairs.size)
+  claim is_genuine(result.best, source, target, old first.pairs.size)
+  claim is_no_worse(result.best, old first)
 
   var best = first
   for _ in 0..limits.rounds {
+    invariant is_genuine(best, source, target, old first.pairs.size)
+      and is_no_worse(best, old first)
+
     next = pair_up(source, target, fitted_pose(source, target, best), best.pairs.size)
     is_converged = next.error >= best.error * (1.0 - limits.tolerance)
 
@@ -87,9 +96,13 @@ fn fitted_pose(source: [Point], target: Tree, current: Pairing) -> Pose {
 // error. The error may rise on the way.
 fn glide(source: [Point], target: Surface, take first: Pairing, rounds: Size) -> Pairing {
   require 1 <= first.pairs.size <= source.size
+  proved require is_genuine(first, source, target.tree, first.pairs.size)
+  claim is_genuine(result, source, target.tree, old first.pairs.size)
 
   var current = first
   for _ in 0..rounds {
+    invariant is_genuine(current, source, target.tree, old first.pairs.size)
+
     touching = contacts.sample(source, target, current)
     motion = gliding.best_motion(touching)
     current = pair_up(source, target.tree, current.pose.then(motion), current.pairs.size)
@@ -100,4 +113,17 @@ fn glide(source: [Point], target: Surface, take first: Pairing, rounds: Size) ->
   }
 
   current
+}
+
+// The pairs and the error are those of the pairing's own pose, and not left over from another
+// round.
+pub spec fn is_genuine(pairing: Pairing, source: [Point], target: Tree, count: Size) -> Bool {
+  1 <= count <= source.size
+    and pairing.pairs.size == count
+    and are_trimmed(pairing.pairs, pairing.error, source, target.points, pairing.pose)
+    and identical(pairing, pair_up(source, target, pairing.pose, count))
+}
+
+pub spec fn is_no_worse(after: Pairing, before: Pairing) -> Bool {
+  identical(after, before) or after.error < before.error
 }

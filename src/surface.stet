@@ -51,6 +51,7 @@ pub type Surface { pub readonly tree: Tree, samples: List<Tree> }
 
 pub fn Surface.new(points: [Point]) -> Surface {
   require not points.is_empty()
+  claim identical(result.tree, Tree(points))
 
   // Every fourth point of a scan could be a few of its columns, so the samples are random. The seed
   // is fixed, so that a call always gives the same answer.
