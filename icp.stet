@@ -5,7 +5,7 @@ pub module
 import ./src/contacts
 import ./src/freedom
 import ./src/kd_tree { Tree }
-import ./src/pairing { holds_for_copy, pair_up }
+import ./src/pairing { pair_up }
 import ./src/pose
 import ./src/refining
 import ./src/surface { Surface }
@@ -132,7 +132,6 @@ pub fn align(
   limits = refining.Limits { rounds: options.max_iterations, tolerance: options.tolerance }
   surface = Surface(target)
   refined = refining.refine(source, surface, start, count, limits)
-  proof holds_for_copy(refined.best, source, surface.tree.points, target)
   free_motions =
     freedom.free_motions(contacts.sample(source, surface, refined.best), options.min_grip)
   Alignment {

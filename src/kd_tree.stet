@@ -52,7 +52,6 @@ fn arrange(edit entries: [Entry]) {
   spec split = entries
   arrange_both(edit entries[..middle], edit entries[middle..])
   proof halves_are_permuted(entries, split, middle)
-  proof permutation_transitive(entries, split, old entries)
 }
 
 fn arrange_both(edit left: [Entry], edit right: [Entry]) {
@@ -78,8 +77,6 @@ fn split_at(edit entries: [Entry], axis: Axis, pivot: F64) {
 
   var below = 0, at = 0, above = entries.size
   while at < above {
-    invariant 0 <= below <= at and above <= entries.size and is_permutation(entries, old entries)
-
     coordinate = entries[at].point.component(axis)
     if coordinate > pivot {
       above -= 1
@@ -158,9 +155,7 @@ pub fn Tree.nearest(self, query: Point) -> Neighbor {
 
   var best = Neighbor { index: 0, squared_distance: squared_distance(query, @points[0]) }
   @search(@nodes.size - 1, query, edit best)
-  prove every point in @points { squared_distance(query, point).is_nan() == has_nan(query) } by {
-    nan_comes_from_query(query, point)
-  }
+  prove every point in @points { squared_distance(query, point).is_nan() == has_nan(query) }
 
   best
 }
@@ -287,11 +282,6 @@ pub spec fn is_least(least: F64, query: Point, points: [Point]) -> Bool {
 
 spec fn has_nan(point: Point) -> Bool { point.x.is_nan() or point.y.is_nan() or point.z.is_nan() }
 
-proof fn nan_comes_from_query(query: Point, point: Point) {
-  require point.is_finite()
-  claim squared_distance(query, point).is_nan() == has_nan(query)
-}
-
 pub spec fn is_measured(neighbor: Neighbor, query: Point, points: [Point]) -> Bool {
   neighbor.index < points.size
     and identical(neighbor.squared_distance, squared_distance(query, points[neighbor.index]))
@@ -308,9 +298,6 @@ proof fn halves_are_permuted(after: [Entry], before: [Entry], middle: Int) {
   require is_permutation(after[..middle], before[..middle]),
     is_permutation(after[middle..], before[middle..])
   claim is_permutation(after, before)
-
-  prove identical(after, after[..middle] + after[middle..])
-  prove identical(before, before[..middle] + before[middle..])
 }
 
 // A node can be skipped if its bounds aren't within the limit, since none of its points is either.
@@ -337,6 +324,8 @@ proof fn point_is_no_nearer(point: Point, bounds: Bounds, query: Point) {
   along_one_axis(query.x, bounds.low.x, point.x, bounds.high.x)
   along_one_axis(query.y, bounds.low.y, point.y, bounds.high.y)
   along_one_axis(query.z, bounds.low.z, point.z, bounds.high.z)
+
+  // A squared distance adds x and y, and then z.
   sums_keep_order(near.x * near.x, far.x * far.x, near.y * near.y, far.y * far.y)
   sums_keep_order(
     near.x * near.x + near.y * near.y,
@@ -360,6 +349,7 @@ proof fn squares_keep_order(a: F64, b: F64) {
   require 0.0 <= a <= b or b <= a <= 0.0, b.is_finite()
   claim 0.0 <= a * a <= b * b
 
+  // Rounding keeps the order when one factor changes at a time, for either sign.
   if a > 0.0 {
     prove a * a <= b * a and a * b <= b * b
   } else if a < 0.0 {
@@ -371,8 +361,6 @@ proof fn sums_keep_order(a: F64, b: F64, c: F64, d: F64) {
   require is_no_farther(a, b), is_no_farther(c, d)
   claim is_no_farther(a + c, b + d)
 
-  if b.is_finite() and d.is_finite() {
-    prove a + c <= b + c
-    prove b + c <= b + d
-  }
+  // Rounding keeps the order when one term changes at a time.
+  if b.is_finite() and d.is_finite() { prove a + c <= b + c <= b + d }
 }

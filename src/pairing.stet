@@ -54,13 +54,6 @@ pub spec fn are_trimmed(
     and identical(error, root_mean_square(pairs))
 }
 
-// The tree has its own copy of the target.
-pub proof fn holds_for_copy(pairing: Pairing, source: [Point], copied: [Point], target: [Point]) {
-  require identical(copied, target),
-    are_trimmed(pairing.pairs, pairing.error, source, copied, pairing.pose)
-  claim are_trimmed(pairing.pairs, pairing.error, source, target, pairing.pose)
-}
-
 // The pair joins a point of the source to a nearest point of the target, and has their distance.
 spec fn is_nearest(pair: Pair, source: [Point], target: [Point], pose: Pose) -> Bool {
   pair.source < source.size

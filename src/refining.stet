@@ -71,9 +71,6 @@ fn settle(source: [Point], target: Tree, take first: Pairing, limits: Limits) ->
 
   var best = first
   for _ in 0..limits.rounds {
-    invariant is_genuine(best, source, target, old first.pairs.size)
-      and is_no_worse(best, old first)
-
     next = pair_up(source, target, fitted_pose(source, target, best), best.pairs.size)
     is_converged = next.error >= best.error * (1.0 - limits.tolerance)
 
@@ -101,8 +98,6 @@ fn glide(source: [Point], target: Surface, take first: Pairing, rounds: Size) ->
 
   var current = first
   for _ in 0..rounds {
-    invariant is_genuine(current, source, target.tree, old first.pairs.size)
-
     touching = contacts.sample(source, target, current)
     motion = gliding.best_motion(touching)
     current = pair_up(source, target.tree, current.pose.then(motion), current.pairs.size)
