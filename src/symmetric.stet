@@ -1,5 +1,4 @@
 // Small symmetric matrices: their eigenvectors by Jacobi's method, and solving by Cholesky's.
-import arrays
 import vectors { Vec3, vec3 }
 
 // Each sweep about doubles the correct digits, so the limit is only reached if there's a NaN.
@@ -78,10 +77,13 @@ pub data Axis { value: F64, direction: Vec3<F64> }
 
 // Returns the matrix's principal axes, smallest value first.
 pub fn axes_of(matrix: Symmetric<3>) -> [Axis; 3] {
-  arrays.map(matrix.eigens(), eigen => Axis {
-    value: eigen.value,
-    direction: vec3(eigen.vector[0], eigen.vector[1], eigen.vector[2]),
-  })
+  [least, middle, most] = matrix.eigens()
+  [axis_of(least), axis_of(middle), axis_of(most)]
+}
+
+fn axis_of(eigen: Eigen<3>) -> Axis {
+  [x, y, z] = eigen.vector
+  Axis { value: eigen.value, direction: vec3(x, y, z) }
 }
 
 pub fn parts_of(vector: Vec3<F64>) -> [F64; 3] { [vector.x, vector.y, vector.z] }
