@@ -148,12 +148,14 @@ fn closest_between(value: F64, low: F64, high: F64) -> F64 {
   if raised < high { raised } else { high }
 }
 
-// Returns the nearest point, or any one of those that tie. The query has to be finite.
-pub fn Tree.nearest(self, query: Point) -> Neighbor {
-  claim is_measured(result, query, @points)
+// Returns the nearest point, or any one of those that tie. `reach` is a squared distance. If no
+// point is within it, the search ends early, and returns `reach` with an index that means nothing.
+pub fn Tree.nearest(self, query: Point, reach: F64 = F64.infinity()) -> Neighbor {
+  claim is_measured(result, query, @points) or result.squared_distance == reach < F64.infinity()
   claim is_least(result.squared_distance, query, @points)
 
   var best = Neighbor { index: 0, squared_distance: squared_distance(query, @points[0]) }
+  if best.squared_distance > reach { best.squared_distance = reach }
   @search(@nodes.size - 1, query, edit best)
   prove every point in @points { squared_distance(query, point).is_nan() == has_nan(query) }
 
@@ -163,9 +165,9 @@ pub fn Tree.nearest(self, query: Point) -> Neighbor {
 // Replaces `best` if the node has a nearer point.
 // allow(may-not-terminate): a child has half of its parent's entries.
 fn Tree.search(self, at: Size, query: Point, edit best: Neighbor) {
-  proved require at < @nodes.size, is_measured(best, query, @points)
-  claim is_measured(best, query, @points)
-  claim identical(best, old best) or best.squared_distance < old best.squared_distance
+  proved require at < @nodes.size
+  claim identical(best, old best)
+    or (is_measured(best, query, @points) and best.squared_distance < old best.squared_distance)
   claim has_none_nearer(@entries, @nodes[at].start, @nodes[at].end, query, best.squared_distance)
 
   node = @nodes[at]

@@ -3,6 +3,9 @@ import parallel
 import ./kd_tree { Tree, is_least, squared_distance }
 import ./pose { Point, Pose }
 
+// This is a prime, so that the probes seldom line up with a grid's columns.
+const probe_stride = 61
+
 // A point of the source and its nearest point of the target, by their indexes.
 pub data Pair { source: Size, target: Size, squared_distance: F64 }
 
@@ -17,15 +20,53 @@ pub fn pair_up(source: [Point], target: Tree, pose: Pose, count: Size) -> Pairin
   claim identical(result.pose, pose) and result.pairs.size == count
   claim are_trimmed(result.pairs, result.error, source, target.points, pose)
 
+  pairs = closest_pairs(source, target, pose, count, guess_reach(source, target, pose, count))
+    else closest_pairs(source, target, pose, count, F64.infinity())
+    else panic("every point is within an endless reach")
+  error = root_mean_square(pairs)
+  Pairing { pose, pairs, error }
+}
+
+// Returns none if fewer than `count` points have a counterpart within `reach`, a squared distance.
+fn closest_pairs(
+  source: [Point],
+  target: Tree,
+  pose: Pose,
+  count: Size,
+  reach: F64,
+) -> List<Pair>? {
+  require 1 <= count <= source.size
+  claim if reach == F64.infinity() { result is not none }
+  claim if result is some(pairs) {
+    pairs.size == count and are_closest(pairs, source, target.points, pose)
+  }
+
   var pairs = parallel.filled_by(source.size, index => {
-    nearest = target.nearest(pose.apply(source[index]))
+    nearest = target.nearest(pose.apply(source[index]), reach)
     Pair { source: index, target: nearest.index, squared_distance: nearest.squared_distance }
   })
 
   parallel.sort_with(edit pairs, is_closer)
   pairs.truncate(count)
-  error = root_mean_square(pairs)
-  Pairing { pose, pairs, error }
+  if reach < F64.infinity() and not pairs[count - 1].squared_distance < reach { return none }
+  pairs
+}
+
+// The points that are farthest from the target take longest to pair, and are then dropped. So this
+// guesses a squared distance that's a little past the last pair to be kept, from a few of the
+// points.
+fn guess_reach(source: [Point], target: Tree, pose: Pose, count: Size) -> F64 {
+  // The margin is at least four standard deviations of the cutoff's rank among the probes.
+  probes = source.size / probe_stride
+  rank = count / probe_stride + 2 * probes.isqrt()
+  if rank >= probes { return F64.infinity() }
+
+  var gaps = parallel.filled_by(
+    probes,
+    i => target.nearest(pose.apply(source[i * probe_stride])).squared_distance,
+  )
+  gaps.sort_by(gap => gap)
+  gaps[rank].nextafter(F64.infinity())
 }
 
 // A NaN goes last, which makes this a valid order for any pairs.
@@ -47,11 +88,14 @@ pub spec fn are_trimmed(
   target: [Point],
   pose: Pose,
 ) -> Bool {
+  are_closest(pairs, source, target, pose) and identical(error, root_mean_square(pairs))
+}
+
+spec fn are_closest(pairs: [Pair], source: [Point], target: [Point], pose: Pose) -> Bool {
   (every pair in pairs { is_nearest(pair, source, target, pose) })
     and are_distinct(pairs)
     and are_closest_first(pairs)
     and none_closer_is_dropped(pairs, source, target, pose)
-    and identical(error, root_mean_square(pairs))
 }
 
 // The pair joins a point of the source to a nearest point of the target, and has their distance.

@@ -32,6 +32,33 @@ test "it agrees with the plain version" (seed: u32, has_ties: Bool) {
   expect_plain_answer(clouds[0], clouds[1], pose, 1 + rng.below(sizes[0]))
 }
 
+test "a source that's large enough for a guessed reach agrees too" {
+  var rng = random.new(1)
+  has_ties = each(false, true)
+  source = List.filled_by(5000, _ => if has_ties {
+    lattice_point(edit rng)
+  } else {
+    random_point(edit rng)
+  })
+
+  target = List.filled_by(40, _ => lattice_point(edit rng))
+  expect closest_pairs(
+    source,
+    Tree(target),
+    Pose {},
+    2500,
+    guess_reach(source, Tree(target), Pose {}, 2500),
+  ) is not none
+  expect_plain_answer(source, target, Pose {}, 2500)
+}
+
+test "a reach that was guessed too short doesn't change the answer" {
+  source = along_x(List.filled_by(5000, i => if i % probe_stride == 0 { 1.0 } else { F64(i) }))
+  target = along_x([-1.0, 0.0])
+  expect guess_reach(source, Tree(target), Pose {}, 2500) < 1.01
+  expect_plain_answer(source, target, Pose {}, 2500)
+}
+
 fn expect_plain_answer(source: [Point], target: [Point], pose: Pose, count: Size) {
   pairing = pair_up(source, Tree(target), pose, count)
   gaps = plain.nearest_gaps(source, target, pose)
