@@ -15,3 +15,18 @@
 5. Each kept point is paired with its nearest counterpart, and the pairs and the error that I'm given
    are those of the pose that I'm given.
 6. If my surface could slide or turn without the fit getting worse, I'm warned.
+
+## Other rules that a user would notice
+- Several points of the source may be paired with the same point of the target.
+- Of pairs that are equally close, those that come first in the source are kept.
+- The same input always gives the same answer, on any number of cores.
+- With `max_iterations` of 0, the start comes back unchanged, with its pairs and free motions, and
+  counts as not converged.
+- Free motions are judged from the target's surface at up to 1,000 of the kept pairs. A feature that
+  holds only a percent or so of them doesn't lift the warning.
+- A flat outline, such as a 2D scan, counts as a flat surface, and so is warned of.
+- A target of under about 12 points counts as landmarks that hold in every direction, unless they lie
+  in a plane or along a line.
+- A surface that's too sparse or noisy to show its shape, such as a corridor of 100 points, may get no
+  warning.
+- Distances under about 1e-160 count as 0, since their squares underflow.

@@ -32,7 +32,7 @@ fn align_scans(name: Str, shape: fn(F64, F64) -> Point) {
   undo = truth.inverse()
   source = scan(edit rng, shape, -0.5).map(point => undo.apply(point))
 
-  // The guess is 5 degrees and some way off. It's safer to put the overlap too low than too high.
+  // The guess is 5 degrees and some way off, and the overlap is put a little under the truth.
   start = Pose {
     rotation: Rotation.about(vec3(0.0, 0.0, 1.0), 35.0.to_radians()),
     shift: vec3(1.1, 1.9, 0.5),
