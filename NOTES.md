@@ -24,9 +24,10 @@
   counts as not converged.
 - Free motions are judged from the target's surface at up to 1,000 of the kept pairs. A feature that
   holds only a percent or so of them doesn't lift the warning.
-- A flat outline, such as a 2D scan, counts as a flat surface, and so is warned of.
 - A target of under about 12 points counts as landmarks that hold in every direction, unless they lie
   in a plane or along a line.
-- A surface that's too sparse or noisy to show its shape, such as a corridor of 100 points, may get no
-  warning.
+- A motion is also free if its grip is no more than the errors in the target's normals could give it,
+  whatever `min_grip` is. So a sparse cloud is warned of more readily.
+- A cloud whose noise is around a twentieth of its width, or a round one of a few dozen points, may be
+  taken for a solid lump, and get no warning.
 - Distances under about 1e-160 count as 0, since their squares underflow.

@@ -50,7 +50,7 @@ demo/main.stet aligns noisy scans that partly overlap, and shows a warning. Buil
 | `error` | The root mean square distance of those pairs. `trimmed_error` gives it for any other pose. |
 | `free_motions` | Each `:slide` or `:turn` that the kept pairs can't determine. A plane has three, a sphere three, a cylinder two and a cone one. |
 | `is_converged` | False if the error was still falling when the rounds ran out. |
-| `warning()` | The last two in words, or none if there's nothing to warn of. |
+| `warning()` | The last two in words, or none if there's nothing to warn of. Check it before you use the pose. |
 
 | Option | Default | What it sets |
 |-|-|-|
@@ -79,14 +79,15 @@ These hold for every call that returns, with floating-point rounding taken into 
   in two of them.
 - Each kept point is paired with a nearest point of the target, and no dropped point is closer to the
   target than a kept one.
-- `align` refuses just the input that's listed above, and `warning()` is none only if there's no free
+- `align` refuses just the input that's listed above (a start's shift counts as a coordinate), and `warning()` is none only if there's no free
   motion and the search converged.
 
 ## What's only tested
 - That the search finds the right pose. Returning the start would satisfy the proofs, so it's tested on
   made-up scans with noise, outliers, partial overlap and regular grids. It hasn't been tried on a real
   scanner's data.
-- Which motions are free. That's an estimate, tested on ten shapes with and without noise.
+- Which motions are free. That's an estimate, tested on eleven shapes with and without noise. It can miss
+  one if the noise is around a twentieth of the cloud's width, or there are only a few dozen points.
 - The formulas for moving a point, for a distance and for the root mean square, which the proofs share
   with the code. They're compared with a plain version that looks at every point.
 - That every call returns, and that its numbers are finite, from coordinates of 1e-320 to 1e98.

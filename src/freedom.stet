@@ -8,7 +8,7 @@ import extra/space { Mat3 }
 import ./contacts { Contact }
 import ./pose { Point }
 import ./rigid_fit { centroid }
-import ./surface { Shape }
+import ./surface { Patch, Shape }
 import ./symmetric { Axis, Symmetric, axes_of, parts_of }
 
 // Points count as lying on an axis if their mean squared distance from it is under this share of a
@@ -57,13 +57,14 @@ pub fn free_motions(contacts: [Contact], min_grip: F64) -> List<FreeMotion> {
     contact.patch.shape.normals().map(normal => Hold { arm: contact.point - center, normal })
   })
 
+  needed = max(min_grip, false_grip(contacts))
   var stiffness = Symmetric<3>.zero()
   for hold in holds { stiffness.add_square(parts_of(hold.normal)) }
 
   var free = List<FreeMotion>(), held = List<Axis>()
   for axis in axes_of(stiffness) {
     grip = root_of(axis.value / F64(contacts.size))
-    if grip < min_grip {
+    if grip < needed {
       free.push(:slide(Slide { direction: axis.direction, grip }))
     } else {
       held.push(axis)
@@ -72,7 +73,7 @@ pub fn free_motions(contacts: [Contact], min_grip: F64) -> List<FreeMotion> {
 
   shifts = shifts_for_turns(holds, held)
   for (axis, grip) in principal_turns(contacts, center, holds, shifts) {
-    if grip >= min_grip { continue }
+    if grip >= needed { continue }
     shift = shifts.apply(axis)
     free.push(:turn(Turn {
       axis,
@@ -83,6 +84,22 @@ pub fn free_motions(contacts: [Contact], min_grip: F64) -> List<FreeMotion> {
   }
 
   free
+}
+
+// Returns the grip that a free motion could seem to have, just from the errors in the normals.
+fn false_grip(contacts: [Contact]) -> F64 {
+  total = math.sum_of(contacts, contact => {
+    Patch { shape, tilt_error, .. } = contact.patch
+
+    // However wrong a normal is, it can't give a grip of more than 1.
+    if shape is :sheet(_) and tilt_error.is_finite() {
+      min(tilt_error * tilt_error, 1.0)
+    } else {
+      0.0
+    }
+  })
+
+  (total / F64(contacts.size)).sqrt()
 }
 
 // A ball turns freely only about its own center, which isn't that of the contacts. So each turn

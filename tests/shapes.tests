@@ -91,3 +91,9 @@ pub fn corner(u: F64, v: F64) -> Point {
     vec3(0.0, across, along)
   }
 }
+
+// A floor, a ceiling and two walls, which run along y.
+pub fn corridor(u: F64, v: F64) -> Point {
+  (side, across) = (if u < 0.0 { -1.0 } else { 1.0 }, (4.0 * u).floor_mod(2.0) - 1.0)
+  if u.abs() < 0.5 { vec3(side, 4.0 * v, across) } else { vec3(across, 4.0 * v, side) }
+}

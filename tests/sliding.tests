@@ -12,6 +12,7 @@ table Form | slides: Size | turns: Size {
   cone     | 0            | 1
   ridges   | 1            | 0
   ramp     | 0            | 1
+  corridor | 1            | 0
   wire     | 1            | 1
   corner   | 0            | 0
   hills    | 0            | 0
@@ -26,6 +27,7 @@ fn Form.at(self, u: F64, v: F64) -> Point {
     :cone => shapes.cone(u, v)
     :ridges => shapes.ridges(u, v)
     :ramp => shapes.ramp(u, v)
+    :corridor => shapes.corridor(u, v)
     :wire => vec3(0.0, 0.0, u)
     :corner => shapes.corner(u, v)
     :hills => shapes.hills(u, v)
@@ -119,6 +121,13 @@ test "too few pairs leave motions free, whatever the surface" {
   target = scan(edit rng, 1000, 0.0, shapes.hills)
   count = each(1..6)
   expect icp.align(target[..count], target, Pose {}, 1.0).free_motions.size >= 6 - count
+}
+
+test "a corridor that's too sparse for good normals still gets a warning" {
+  var rng = random.new(each(0..4))
+  (source, target) =
+    (scan(edit rng, 50, 0.0, shapes.corridor), scan(edit rng, 100, 0.0, shapes.corridor))
+  expect icp.align(source, target, nudge(edit rng, 0.05), 0.9).warning() is not none
 }
 
 test "scattered points and landmarks are held, but one alone can turn" {
