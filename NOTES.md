@@ -4,16 +4,16 @@
 - **What is the overlap a share of?** It's taken as a share of the source, the cloud that moves. The
   requested number of pairs is that share of the source's points, rounded to the nearest whole
   number, with a half going up.
-- **What is the trimmed error?** It's taken as the root mean square distance of the kept pairs, in the
-  clouds' own unit.
+- **What is the trimmed error?** It's taken as the root mean square distance of the kept pairs, in
+  the clouds' own unit.
 
 ## Rules that must always hold
 1. My cloud is only ever turned and shifted. It's never mirrored, stretched or shrunk.
 2. The pose that I get back never has a larger trimmed error than the one I started with.
 3. I get exactly as many pairs as I asked for, and none of my points is counted twice.
 4. No pair that was dropped is closer than one that was kept.
-5. Each kept point is paired with its nearest counterpart, and the pairs and the error that I'm given
-   are those of the pose that I'm given.
+5. Each kept point is paired with its nearest counterpart, and the pairs and the error that I'm
+   given are those of the pose that I'm given.
 6. If my surface could slide or turn without the fit getting worse, I'm warned.
 
 ## Other rules that a user would notice
@@ -24,10 +24,10 @@
   counts as not converged.
 - Free motions are judged from the target's surface at up to 1,000 of the kept pairs. A feature that
   holds only a percent or so of them doesn't lift the warning.
-- A target of under about 12 points counts as landmarks that hold in every direction, unless they lie
-  in a plane or along a line.
-- A motion is also free if its grip is no more than the errors in the target's normals could give it,
-  whatever `min_grip` is. So a sparse cloud is warned of more readily.
-- A cloud whose noise is around a twentieth of its width, or a round one of a few dozen points, may be
-  taken for a solid lump, and get no warning.
+- A target of under about 12 points counts as landmarks that hold in every direction, unless they
+  lie in a plane or along a line.
+- A motion is also free if its grip is no more than the errors in the target's normals could give
+  it, whatever `min_grip` is. So a sparse cloud is warned of more readily.
+- A cloud whose noise is around a twentieth of its width, or a round one of a few dozen points, may
+  be taken for a solid lump, and get no warning.
 - Distances under about 1e-160 count as 0, since their squares underflow.

@@ -1,7 +1,8 @@
 # icp
-A Stet package that finds the rotation and shift that lay one 3D point cloud over another, by trimmed
-iterative closest points. The clouds needn't share any sample points, and may overlap only in part.
-It warns when the data can't determine the pose, as when a wall could slide or a pipe could turn.
+A Stet package that finds the rotation and shift that lay one 3D point cloud over another, by
+trimmed iterative closest points. The clouds needn't share any sample points, and may overlap only
+in part. It warns when the data can't determine the pose, as when a wall could slide or a pipe could
+turn.
 
 Add it to a program with `stet add DIR scans/icp`, where DIR is this folder.
 
@@ -39,9 +40,9 @@ demo/main.stet aligns noisy scans that partly overlap, and shows a warning. Buil
 `align(source, target, start, overlap, options)` moves the source onto the target.
 - **`start`** is a rough pose. The search is local, so a start that's far off can end in the wrong
   place, and the only sign of that may be a large `error`.
-- **`overlap`** is the share of the source that has a counterpart, over 0 and up to 1. Put it a little
-  under the truth. If it's too high, points with no counterpart drag the pose off, and if it's far too
-  low, the search is slow and may not converge.
+- **`overlap`** is the share of the source that has a counterpart, over 0 and up to 1. Put it a
+  little under the truth. If it's too high, points with no counterpart drag the pose off, and if
+  it's far too low, the search is slow and may not converge.
 
 | The result has | Which is |
 |-|-|
@@ -59,35 +60,36 @@ demo/main.stet aligns noisy scans that partly overlap, and shows a warning. Buil
 | `min_grip` | 0.12 | A motion is free if less than this share of it goes across the surface. Lower it for clean scans of gentle slopes, and raise it for very noisy or sparse ones. |
 
 A point is a `vectors.Vec3<F64>`. A `Rotation` comes from `identity`, `about`, `from_quaternion` or
-`from_matrix`, and its `quaternion` and `matrix` are those of extra/space. `align` fails with a `Problem`
-for an empty cloud, a coordinate that isn't a number within ±1e100, an overlap that keeps no pair, or
-an overlap or option that's out of range.
+`from_matrix`, and its `quaternion` and `matrix` are those of extra/space. `align` fails with a
+`Problem` for an empty cloud, a coordinate that isn't a number within ±1e100, an overlap that keeps
+no pair, or an overlap or option that's out of range.
 
 ## How it works
-Each round pairs the points through a k-d tree, keeps the closest pairs, and solves for the best rigid
-motion. That can get caught between the target's samples, so the points are then allowed to glide
-along its surface, and the better outcome wins. A large source is first aligned by a sample. Two scans
-of a million points take about 1.5 seconds on four cores (test/large_scans.stet).
+Each round pairs the points through a k-d tree, keeps the closest pairs, and solves for the best
+rigid motion. That can get caught between the target's samples, so the points are then allowed to
+glide along its surface, and the better outcome wins. A large source is first aligned by a sample.
+Two scans of a million points take about 1.5 seconds on four cores (test/large_scans.stet).
 
 ## What's proved
 These hold for every call that returns, with floating-point rounding taken into account.
 - Every rotation's matrix is orthonormal with a determinant of 1, to within 1e-12, so it neither
   mirrors nor scales.
-- The pose is the start itself, or its trimmed error is lower than the start's. The error and the pairs
-  are those of the pose that's returned.
+- The pose is the start itself, or its trimmed error is lower than the start's. The error and the
+  pairs are those of the pose that's returned.
 - The number of pairs is the overlap times the source's size, rounded, and no point of the source is
   in two of them.
-- Each kept point is paired with a nearest point of the target, and no dropped point is closer to the
-  target than a kept one.
-- `align` refuses just the input that's listed above (a start's shift counts as a coordinate), and `warning()` is none only if there's no free
-  motion and the search converged.
+- Each kept point is paired with a nearest point of the target, and no dropped point is closer to
+  the target than a kept one.
+- `align` refuses just the input that's listed above (a start's shift counts as a coordinate), and
+  `warning()` is none only if there's no free motion and the search converged.
 
 ## What's only tested
-- That the search finds the right pose. Returning the start would satisfy the proofs, so it's tested on
-  made-up scans with noise, outliers, partial overlap and regular grids. It hasn't been tried on a real
-  scanner's data.
-- Which motions are free. That's an estimate, tested on eleven shapes with and without noise. It can miss
-  one if the noise is around a twentieth of the cloud's width, or there are only a few dozen points.
-- The formulas for moving a point, for a distance and for the root mean square, which the proofs share
-  with the code. They're compared with a plain version that looks at every point.
+- That the search finds the right pose. Returning the start would satisfy the proofs, so it's tested
+  on made-up scans with noise, outliers, partial overlap and regular grids. It hasn't been tried on
+  a real scanner's data.
+- Which motions are free. That's an estimate, tested on eleven shapes with and without noise. It can
+  miss one if the noise is around a twentieth of the cloud's width, or there are only a few dozen
+  points.
+- The formulas for moving a point, for a distance and for the root mean square, which the proofs
+  share with the code. They're compared with a plain version that looks at every point.
 - That every call returns, and that its numbers are finite, from coordinates of 1e-320 to 1e98.
