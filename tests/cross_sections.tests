@@ -1,0 +1,102 @@
+// Tests of the warning for corridors and tunnels that are scanned in cross-sections.
+import icp { FreeMotion, Point, Pose }
+import math { tau }
+import random
+import vectors { vec3 }
+import ./shapes { hills, is_parallel, random_point }
+
+const along_x = vec3(1.0, 0.0, 0.0)
+const three_degrees = 3.0.to_radians().sin()
+
+// One of 1,040 places, 1 cm apart, around a corridor that's 2.4 wide and 2.8 high.
+fn around_corridor(x: F64, centimeters: F64) -> Point {
+  s = centimeters / 100.0
+  if s < 2.4 {
+    vec3(x, s - 1.2, 0.0)
+  } else if s < 5.2 {
+    vec3(x, 1.2, s - 2.4)
+  } else if s < 7.6 {
+    vec3(x, 6.4 - s, 2.8)
+  } else {
+    vec3(x, -1.2, 10.4 - s)
+  }
+}
+
+fn sections(count: Size, gap: F64, first: F64 = 0.0) -> List<Point> {
+  List.filled_by(count * 1040, i => around_corridor(first + gap * F64(i / 1040), F64(i % 1040)))
+}
+
+fn circles(count: Size, first: F64 = 0.0) -> List<Point> {
+  List.filled_by(count * 1000, i => {
+    angle = tau * F64(i % 1000) / 1000.0
+    vec3(first + 0.5 * F64(i / 1000), 2.5 * angle.cos(), 2.5 * angle.sin())
+  })
+}
+
+fn is_slide_along_x(motion: FreeMotion) -> Bool {
+  motion is :slide(slide) and is_parallel(slide.direction, along_x, three_degrees)
+}
+
+fn is_turn_about_x(motion: FreeMotion) -> Bool {
+  motion is :turn(turn)
+    and is_parallel(turn.axis, along_x, three_degrees)
+    and turn.through.cross(along_x).length() < 0.01
+}
+
+fn expect_only_slide(source: [Point], target: [Point]) {
+  found = icp.align(source, target, Pose {}, 0.9)
+  expect found.warning() is not none
+  expect found.free_motions is [slide] and is_slide_along_x(slide)
+}
+
+fn expect_slide_and_turn(found: icp.Alignment) {
+  expect found.free_motions is [slide, turn] and is_slide_along_x(slide) and is_turn_about_x(turn)
+}
+
+fn expect_held(cloud: [Point]) {
+  found = icp.align(cloud, cloud, Pose {}, 1.0)
+  expect found.free_motions.is_empty() and found.warning() is none
+}
+
+test "a corridor that's scanned in sections can slide" {
+  (count, gap, shift) = each((20, 0.5, 0.2), (40, 0.25, 0.1), (10, 1.0, 0.4))
+  expect_only_slide(sections(count, gap, shift), sections(count, gap))
+}
+
+test "a corridor can slide although its sections are noisy" {
+  var rng = random.new(1)
+  source = sections(20, 0.5, 0.2).map(point => point + random_point(edit rng) * 0.002)
+  target = sections(20, 0.5).map(point => point + random_point(edit rng) * 0.002)
+  expect_only_slide(source, target)
+}
+
+test "an even scan of a corridor can slide over its sections" {
+  var rng = random.new(2)
+  source = List.filled_by(20_000, _ => around_corridor(9.5 * rng.float(), 1040.0 * rng.float()))
+  expect_only_slide(source, sections(20, 0.5))
+}
+
+test "a tunnel that's scanned in circles can slide and turn" {
+  expect_slide_and_turn(icp.align(circles(40, 0.2), circles(40), Pose {}, 0.9))
+}
+
+test "an end wall holds a corridor that's scanned in sections" {
+  wall = List.filled_by(121 * 141, i => vec3(-0.5, 0.02 * F64(i % 121) - 1.2, 0.02 * F64(i / 121)))
+  expect_held(sections(20, 0.5) + wall)
+}
+
+test "hills that are scanned in lines are held" {
+  expect_held(
+    List.filled_by(21 * 1001, i => hills(0.1 * F64(i / 1001) - 1.0, 0.002 * F64(i % 1001) - 1.0))
+  )
+}
+
+test "a lone ring can only turn" {
+  found = icp.align(circles(1), circles(1), Pose {}, 1.0)
+  expect found.free_motions is [turn] and is_turn_about_x(turn)
+}
+
+test "a lone straight wire can slide and turn" {
+  wire = List.filled_by(1001, i => along_x * (F64(i) / 1000.0))
+  expect_slide_and_turn(icp.align(wire, wire, Pose {}, 1.0))
+}
