@@ -54,13 +54,14 @@ test "scans on a regular grid don't lock together some cells from the right pose
   expect found.error < 1e-9 and disagreement(found.pose, Pose {}, source) < 1e-9
 }
 
-type Kind = scattered | lattice | line | one_place
+type Kind = scattered | lattice | line | scan_lines | one_place
 
 fn cloud(edit rng: random.Rng, kind: Kind) -> List<Point> {
   List.filled_by(1 + rng.below(60), _ => match kind {
     :scattered => random_point(edit rng)
     :lattice => lattice_point(edit rng)
     :line => vec3(1.0, 2.0, 3.0) * rng.normal()
+    :scan_lines => vec3(F64(rng.below(3)), rng.float(), 0.0)
     :one_place => vec3(0.1, 0.2, 0.3)
   })
 }

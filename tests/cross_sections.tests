@@ -3,7 +3,7 @@ import icp { FreeMotion, Point, Pose }
 import math { tau }
 import random
 import vectors { vec3 }
-import ./shapes { hills, is_parallel, random_point }
+import ./shapes { hills, is_parallel, moved, random_point, random_pose }
 
 const along_x = vec3(1.0, 0.0, 0.0)
 const three_degrees = 3.0.to_radians().sin()
@@ -99,4 +99,94 @@ test "a lone ring can only turn" {
 test "a lone straight wire can slide and turn" {
   wire = List.filled_by(1001, i => along_x * (F64(i) / 1000.0))
   expect_slide_and_turn(icp.align(wire, wire, Pose {}, 1.0))
+}
+
+// Returns points about 2 cm apart, from one place to another.
+fn line_between(from: Point, to: Point) -> List<Point> {
+  size = ((to - from).length() / 0.02).to_int() else panic("a line's length is finite")
+  List.filled_by(size, i => from.mix(to, F64(i) / F64(size)))
+}
+
+fn outline(corners: [Point]) -> List<Point> {
+  List
+    .filled_by(corners.size, i => line_between(corners[i], corners[(i + 1) % corners.size]))
+    .flat_map(side => side)
+}
+
+// Draws a straight corridor of three to six walls, which is over 1 wide, and scans it in sections
+// that may lean, be unevenly spaced and have noise. An end wall is scanned in lines too.
+fn drawn_corridor(edit rng: random.Rng, has_end_wall: Bool) -> List<Point> {
+  (walls, lean, noise) = (3 + rng.below(4), 0.6 * rng.float(), 0.004 * F64(rng.below(2)))
+  section = outline(List.filled_by(walls, i => {
+    angle = tau * (F64(i) + 0.2 * rng.float()) / F64(walls)
+    vec3(lean * angle.cos(), angle.cos(), 1.3 * angle.sin())
+  }))
+
+  var cloud = List<Point>()
+  gap = 0.3 + 0.5 * rng.float()
+  for i in 1..=3 + rng.below(8) {
+    x = gap * (F64(i) + 0.25 * rng.float())
+    cloud += section.map(point => point + along_x * x)
+  }
+
+  if has_end_wall {
+    for ring in 1..=5 { cloud += section.map(point => point * (F64(ring) / 5.0)) }
+  }
+
+  cloud.map(point => point + random_point(edit rng) * noise)
+}
+
+test "any corridor in sections slides along itself, unless it has an end wall" (
+  seed: u32,
+  has_end_wall: Bool,
+) {
+  var rng = random.new(seed)
+  size = [1e-90, 1.0, 1e90][rng.below(3)]
+  place = Pose { rotation: random_pose(edit rng).rotation }
+  corridor = drawn_corridor(edit rng, has_end_wall).map(point => point * size)
+  free = icp.align(rng.sample(corridor, 500), moved(corridor, place), place, 1.0).free_motions
+  if has_end_wall {
+    expect free.is_empty()
+  } else {
+    expect free is [:slide(slide)]
+      and is_parallel(slide.direction, place.rotation.apply(along_x), three_degrees)
+  }
+}
+
+test "wires that aren't three in a row hold as wires do" {
+  square = [vec3(0.0, 0.0, 0.0), vec3(0.0, 1.0, 0.0), vec3(0.0, 1.0, 1.0), vec3(0.0, 0.0, 1.0)]
+  rails = square.map(corner => line_between(corner, corner + along_x))
+  pair = rails[0] + rails[1]
+  expect icp.align(pair, pair, Pose {}, 1.0).free_motions is [slide] and is_slide_along_x(slide)
+
+  far_square = square.map(corner => corner + along_x)
+  expect_held(outline(square) + outline(far_square) + rails.flat_map(rail => rail))
+  expect_held(sections(1, 0.0))
+}
+
+test "a pole holds a floor that's scanned in lines" {
+  floor = List.filled_by(9, i => {
+    line_between(vec3(0.25 * F64(i), 0.0, 0.0), vec3(0.25 * F64(i), 2.0, 0.0))
+  })
+
+  cloud = floor.flat_map(line => line) + line_between(vec3(0.6, 0.7, 0.0), vec3(0.6, 0.7, 2.0))
+  expect icp.align(cloud, cloud, Pose {}, 1.0).free_motions is [:turn(turn)]
+    and is_parallel(turn.axis, vec3(0.0, 0.0, 1.0), three_degrees)
+}
+
+test "a ledge doesn't hold a corridor, although it's in a row with the floor and the ceiling" {
+  profile = [
+    (-1.2, 0.0),
+    (1.2, 0.0),
+    (1.2, 0.9),
+    (0.8, 0.9),
+    (0.8, 1.1),
+    (1.2, 1.1),
+    (1.2, 2.8),
+    (-1.2, 2.8),
+  ]
+  cloud = List
+    .filled_by(6, i => outline(profile.map(((y, z)) => vec3(0.7 * F64(i), y, z))))
+    .flat_map(section => section)
+  expect_only_slide(cloud, cloud)
 }

@@ -74,6 +74,40 @@ test "each form has just the free motions of its symmetry, with or without noise
   expect (free.slides.size, free.turns.size) == (form.slides, form.turns)
 }
 
+type Pattern = along_u | along_v | slanted
+
+// Samples a form in evenly spaced lines. Slanted ones go round a pipe as a spiral does.
+fn Form.in_lines(self, pattern: Pattern, lines: Size, phase: F64) -> List<Point> {
+  List.filled_by(lines * 300, i => {
+    along = F64(i % 300) / 150.0 - 1.0
+    across = 2.0 * (F64(i / 300) + phase) / F64(lines) - 1.0
+    match pattern {
+      :along_u => @at(along, across)
+      :along_v => @at(across, along)
+      :slanted => @at(along, (across + 0.25 * along + 1.0).floor_mod(2.0) - 1.0)
+    }
+  })
+}
+
+test "scanning a surface in lines doesn't change its free motions" (seed: u32, pattern: Pattern) {
+  var rng = random.new(seed)
+  surfaces = Form.all.filter(form => form != :wire)
+  form = surfaces[rng.below(surfaces.size)]
+  (lines, noise) = (16 + rng.below(12), 0.002 * F64(rng.below(2)))
+  place = random_pose(edit rng)
+  target = form.in_lines(pattern, lines, 0.5)
+    .map(point => place.apply(point) + random_point(edit rng) * noise)
+  source = if rng.chance(0.5) {
+    rng.sample(form.in_lines(pattern, lines, rng.float()), 300)
+  } else {
+    scan(edit rng, 300, noise, (u, v) => form.at(u, v))
+  }
+
+  free = icp.align(source, target, place, 0.9).free_motions
+  slides = free.count(motion => motion is :slide(_))
+  expect (form, slides, free.size - slides) == (form, form.slides, form.turns)
+}
+
 test "the unit of length makes no difference" {
   form = each(Form.cylinder, Form.corner)
   free = free_of(form, 0.005, each(1e-90, 1000.0, 1e90))
