@@ -233,6 +233,27 @@ fn Tree.gather(self, at: Size, query: Point, count: Size, edit found: List<Neigh
   @gather(if is_left_nearer { right } else { left }, query, count, edit found)
 }
 
+// Returns the index of the nearest point among those whose index is wanted.
+pub fn Tree.nearest_where(self, query: Point, is_wanted: fn(Size) -> Bool) -> Size? {
+  var best: Size? = none, reach = F64.infinity(), pending: List<Size> = [@nodes.size - 1]
+  while pending.pop() is some(at) {
+    node = @nodes[at]
+    if node.bounds.squared_distance(query) >= reach { continue }
+    if node.children is some((left, right)) {
+      is_left_nearer =
+        @nodes[left].bounds.squared_distance(query) <= @nodes[right].bounds.squared_distance(query)
+      pending.extend(if is_left_nearer { [right, left] } else { [left, right] })
+    } else {
+      for entry in @entries[node.start..node.end] {
+        gap = squared_distance(query, entry.point)
+        if gap < reach and is_wanted(entry.index) { (best, reach) = (entry.index, gap) }
+      }
+    }
+  }
+
+  best
+}
+
 // The rest is for the proofs. They allow for rounding, so the search is exact.
 
 // The entries are the points, each with its index, and none is left out.

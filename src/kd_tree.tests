@@ -35,3 +35,12 @@ test "the several nearest points are the first of them all by distance" (seed: u
   by_distance = tree.points.sorted_by(point => (point - query).length_squared())
   expect tree.nearest_points(query, count) == by_distance.first_items(count)
 }
+
+test "the nearest wanted point is what looking at every wanted point finds" (seed: u32, extra: u8) {
+  var rng = random.new(seed)
+  tree = Tree(List.filled_by(1 + Int(extra), _ => random_point(edit rng)))
+  query = random_point(edit rng)
+  wanted = List.filled_by(tree.points.size, index => index).filter(index => index % 7 == 6)
+  expect tree.nearest_where(query, index => wanted.has(index))
+    == wanted.min_by(index => (tree.points[index] - query).length_squared())
+}
