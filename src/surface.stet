@@ -9,7 +9,7 @@ import vectors { vec3 }
 import ./kd_tree { Tree }
 import ./pose { Point }
 import ./rigid_fit { centroid }
-import ./symmetric { Symmetric, axes_of, parts_of }
+import ./symmetric { Axis, Symmetric, axes_of, parts_of }
 
 const patch_size = 24
 
@@ -24,7 +24,7 @@ const trusted_tilt_error = 0.05
 const curve_tilt_error = 0.15
 
 // A patch counts as a line if its variance across is under this share of its variance along.
-const line_ratio = 0.1
+pub const line_ratio = 0.1
 
 // A patch with too few points for a curved fit counts as flat if its variance across the plane is
 // under this share of its least variance within it.
@@ -76,15 +76,31 @@ pub fn Surface.patch_at(self, point: Point) -> Patch {
   best
 }
 
-fn fit_near(tree: Tree, point: Point) -> Patch {
+// Returns the points of the smallest patch, or of the one that's been widened so many times.
+// They're nearest first.
+pub fn Surface.points_near(self, point: Point, widenings: Size) -> List<Point>? {
+  if widenings == 0 { return patch_points(@tree, point) }
+  patch_points(try @samples.get(widenings - 1), point)
+}
+
+fn patch_points(tree: Tree, point: Point) -> List<Point> {
   // A mesh repeats its corners, which would make a fit look surer than it is.
   var neighbors = tree.nearest_points(point, patch_size)
   neighbors.dedup()
+  neighbors
+}
 
-  center = centroid(neighbors)
+// Returns the principal axes of the points about their center, shortest first.
+pub fn axes_around(points: [Point]) -> [Axis; 3] {
+  center = centroid(points)
   var scatter = Symmetric<3>.zero()
-  for neighbor in neighbors { scatter.add_square(parts_of(neighbor - center)) }
-  [thin, middle, long] = axes_of(scatter)
+  for point in points { scatter.add_square(parts_of(point - center)) }
+  axes_of(scatter)
+}
+
+fn fit_near(tree: Tree, point: Point) -> Patch {
+  neighbors = patch_points(tree, point)
+  [thin, middle, long] = axes_around(neighbors)
   spread = long.value / F64(neighbors.size)
 
   if spread <= 0.0 { return Patch { shape: :spot, spread } }
@@ -96,20 +112,28 @@ fn fit_near(tree: Tree, point: Point) -> Patch {
     }
   }
 
-  // The normal of the best plane is right at the patch's center, which on a curved surface may be
-  // some way from the point.
-  local = neighbors.map(neighbor => {
-    (offset, height) = (neighbor - point, (neighbor - center).dot(thin.direction))
-    vec3(offset.dot(long.direction), offset.dot(middle.direction), height) / spread.sqrt()
-  })
-
-  if slope_at_origin(local) is some(slope) {
-    normal = thin.direction - long.direction * slope.x - middle.direction * slope.y
-    return Patch { shape: :sheet(normal / normal.length()), spread, tilt_error: slope.error }
-  }
+  frame = Frame { x: long.direction, y: middle.direction, z: thin.direction }
+  if sheet_at(point, neighbors, frame, spread) is some(sheet) { return sheet }
 
   is_flat = thin.value <= flat_ratio * middle.value
   Patch { shape: if is_flat { :sheet(thin.direction) } else { :spot }, spread }
+}
+
+// Three directions of length 1 at right angles, of which z is roughly a sheet's normal.
+pub data Frame { x: Point, y: Point, z: Point }
+
+// The normal of the best plane is right at the neighbors' center, which on a curved surface may be
+// some way from the point. So this fits a curved sheet, or returns none if they don't pin one down.
+pub fn sheet_at(point: Point, neighbors: [Point], frame: Frame, spread: F64) -> Patch? {
+  center = centroid(neighbors)
+  local = neighbors.map(neighbor => {
+    (offset, height) = (neighbor - point, (neighbor - center).dot(frame.z))
+    vec3(offset.dot(frame.x), offset.dot(frame.y), height) / spread.sqrt()
+  })
+
+  slope = try slope_at_origin(local)
+  normal = frame.z - frame.x * slope.x - frame.y * slope.y
+  Patch { shape: :sheet(normal / normal.length()), spread, tilt_error: slope.error }
 }
 
 // The slope along x and along y, and their combined standard error.
