@@ -1,11 +1,9 @@
 # Notes
 
 ## Open questions about the spec
-- **What is the overlap a share of?** It's taken as a share of the source, the cloud that moves. The
-  requested number of pairs is that share of the source's points, rounded to the nearest whole
-  number, with a half going up.
-- **What is the trimmed error?** It's taken as the root mean square distance of the kept pairs, in
-  the clouds' own unit.
+- **Is a coil a lone wire?** Its points are those of a pipe that's scanned in a spiral, so from three
+  turns on it's taken as one, and can slide and turn. A flat wire that winds beside itself three
+  times is likewise taken as a floor.
 
 ## Rules that must always hold
 1. My cloud is only ever turned and shifted. It's never mirrored, stretched or shrunk.
@@ -14,9 +12,14 @@
 4. No pair that was dropped is closer than one that was kept.
 5. Each kept point is paired with its nearest counterpart, and the pairs and the error that I'm
    given are those of the pose that I'm given.
-6. If my surface could slide or turn without the fit getting worse, I'm warned.
+6. If my surface could slide or turn, I'm told of that motion, whether it was scanned evenly or in
+   lines, within the limits that README.md gives.
+7. A shape that fixes the pose gets no warning merely for being scanned in lines, within those same
+   limits.
 
 ## Other rules that a user would notice
+- The number of pairs is the overlap's share of the source, rounded to the nearest whole number,
+  with a half going up.
 - Several points of the source may be paired with the same point of the target.
 - Of pairs that are equally close, those that come first in the source are kept.
 - The same input always gives the same answer, on any number of cores.
@@ -24,6 +27,11 @@
   counts as not converged.
 - Free motions are judged from the target's surface at up to 1,000 of the kept pairs. A feature that
   holds only a percent or so of them doesn't lift the warning.
+- Rows of lines count as a surface only if they have a third or more of the kept points that are on
+  lines. Otherwise all the lines are wires.
+- A strip or a pipe that's only about ten points across can count as a line.
+- The rule for scan lines only affects the free motions. The pose still has the least error that was
+  found, which tends to put the source's lines on top of the target's.
 - A target of under about 12 points counts as landmarks that hold in every direction, unless they
   lie in a plane or along a line.
 - A motion is also free if its grip is no more than the errors in the target's normals could give

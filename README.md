@@ -64,6 +64,30 @@ A point is a `vectors.Vec3<F64>`. A `Rotation` comes from `identity`, `about`, `
 `Problem` for an empty cloud, a coordinate that isn't a number within ±1e100, an overlap that keeps
 no pair, or an overlap or option that's out of range.
 
+## Scans in lines
+A profile scanner records a surface as lines with wide gaps between them. Points alone can't always
+tell those from separate wires, so the warning goes by one rule: **three or more lines of the target
+that run side by side in a row are samples of one surface,** and their spacing holds nothing. Any
+other line is a wire, which holds in every direction but along itself. Lines run side by side if
+their directions are within 30 degrees, and a row may bend by up to 50 degrees at a line.
+
+Where it's in doubt, that warns. Three real wires in a row, or three turns of a coil, count as a
+surface too.
+
+A free motion can still be lost if the lines are:
+- **Too few.** Each wall or other face needs three. So one or two sections of a corridor count as
+  wires, and hold. A curved face needs a line for every 30 degrees that it turns, which is twelve
+  along a pipe.
+- **Too far apart.** The gap has to be less than the distance to any other part of the same section
+  that runs the same way, such as the opposite wall or the next stair. For a bare corridor that's
+  2.4 m wide and higher than that, the sections have to be under 2.4 m apart.
+- **Too coarse or noisy to show as lines.** A line needs about ten points between corners, and the
+  lines together have to span ten times its points' spacing. Its noise has to be under a thirtieth
+  of the gap, and under fifteen times that spacing.
+
+Within those limits, a shape gets no warning for being scanned in lines. But a bump that fits
+between two lines isn't seen, and so holds nothing.
+
 ## How it works
 Each round pairs the points through a k-d tree, keeps the closest pairs, and solves for the best
 rigid motion. That can get caught between the target's samples, so the points are then allowed to
@@ -89,7 +113,8 @@ These hold for every call that returns, with floating-point rounding taken into 
   a real scanner's data.
 - Which motions are free. That's an estimate, tested on eleven shapes with and without noise. It can
   miss one if the noise is around a twentieth of the cloud's width, or there are only a few dozen
-  points.
+  points. The rule for scan lines is tested on the same surfaces and on drawn corridors, and its
+  limits were measured on made-up scans.
 - The formulas for moving a point, for a distance and for the root mean square, which the proofs
   share with the code. They're compared with a plain version that looks at every point.
 - That every call returns, and that its numbers are finite, from coordinates of 1e-320 to 1e98.

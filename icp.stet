@@ -8,6 +8,7 @@ import ./src/kd_tree { Tree }
 import ./src/pairing { pair_up }
 import ./src/pose
 import ./src/refining
+import ./src/scan_lines
 import ./src/surface { Surface }
 
 pub type Point = pose.Point
@@ -132,8 +133,8 @@ pub fn align(
   limits = refining.Limits { rounds: options.max_iterations, tolerance: options.tolerance }
   surface = Surface(target)
   refined = refining.refine(source, surface, start, count, limits)
-  free_motions =
-    freedom.free_motions(contacts.sample(source, surface, refined.best), options.min_grip)
+  touching = scan_lines.bridge(contacts.sample(source, surface, refined.best), surface)
+  free_motions = freedom.free_motions(touching, options.min_grip)
   Alignment {
     pose: refined.best.pose,
     pairs: refined.best.pairs,

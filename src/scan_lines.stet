@@ -1,0 +1,183 @@
+// Treats the gaps between a scanner's lines as more of the surface.
+//
+// A patch that doesn't reach the next line looks like a wire, or at a bend like a wall that faces
+// along the scan, and either would hold a pose that nothing holds. So a line that's in a row of
+// three is given the sheet that goes through all of them. Two aren't enough, since the two sides of
+// a lone ring also run side by side.
+import parallel
+import random
+import ./contacts { Contact }
+import ./kd_tree { Tree }
+import ./pose { Point }
+import ./rigid_fit { centroid }
+import ./surface { Frame, Patch, Surface, axes_around, line_ratio, sheet_at }
+
+// Lines run side by side if their directions differ by at most this much.
+const max_skew = 30.0.to_radians()
+
+// Three lines make a row if it bends by at most this much. The edges of a wire cube don't.
+const max_bend = 50.0.to_radians()
+
+// A row is even if its two gaps differ by at most this share of its width.
+const even_ratio = 0.4
+
+// Only this many of the nearest lines are tried. From far enough along a wall, a pole in front of
+// it would seem to continue the wall's row.
+const max_neighbors = 10
+
+// A noisy line only shows in a wider patch. In a much wider one, a whole pipe would look like one.
+const max_widenings = 2
+
+// Repeated points leave a patch with fewer. Under this many could meet `line_ratio` by chance.
+const min_patch_size = 12
+
+// Where lines are close together, only part of a patch is on one. Each row has a number of points
+// and their `line_ratio`, which an even scan meets by chance about once in a thousand tries.
+const short_strokes = [(8, 0.03), (5, 0.002)]
+
+// Neighboring lines are looked for at one in `thinning` of the points, or at least this many.
+const min_sample_size = 4096
+const thinning = 64
+
+// A short, straight piece of a line. `spread` is the variance of its points along it.
+type Stroke { points: List<Point>, center: Point, direction: Point, spread: F64 }
+type Strokes { all: List<Stroke>, centers: Tree }
+
+// Three strokes side by side. `across` has a length of 1, and goes from the first to the last.
+type Row { points: List<Point>, across: Point, width: F64, unevenness: F64 }
+
+// Gives each contact that's on a scan line the patch of the surface that was scanned.
+pub fn bridge(take contacts: List<Contact>, target: Surface) -> List<Contact> {
+  on_lines = parallel
+    .map(contacts, contact => stroke_at(target, contact.partner))
+    .count(stroke => stroke is not none)
+
+  // An even scan is spared the search. A percent of the contacts is too few to lift a warning.
+  if on_lines * 100 < contacts.size { return contacts }
+
+  strokes = sample_strokes(target) else return contacts
+  sheets = parallel.map(contacts, contact => scanned_sheet(contact, target, strokes))
+
+  // A winding wire makes a row here and there by chance, but scan lines do all along.
+  if sheets.count(sheet => sheet is not none) * 3 < on_lines { return contacts }
+
+  for i, edit contact in contacts {
+    if sheets[i] is some(sheet) and not is_finer(contact.patch, sheet) { contact.patch = sheet }
+  }
+
+  contacts
+}
+
+// Whether a patch found the same sheet by itself, and with less error.
+fn is_finer(patch: Patch, sheet: Patch) -> Bool {
+  patch.shape is :sheet(first)
+    and sheet.shape is :sheet(second)
+    and first.dot(second).abs() >= max_skew.cos()
+    and patch.tilt_error < sheet.tilt_error
+}
+
+// Returns none unless the contact is on a line that's in a row.
+fn scanned_sheet(contact: Contact, target: Surface, strokes: Strokes) -> Patch? {
+  own = try stroke_near(target, contact.partner)
+  row = try strokes.row_with(own)
+
+  // A point that's out in the gap belongs to something else, such as an end wall.
+  if (contact.partner - own.center).dot(row.across).abs() > row.width / 4.0 { return none }
+
+  frame = Frame { x: row.across, y: own.direction, z: row.across.cross(own.direction) }
+  sheet_at(contact.point, row.points, frame, own.spread)
+}
+
+// A line has no stroke at a corner, so this also takes one that's within about its own length.
+fn stroke_near(target: Surface, point: Point) -> Stroke? {
+  for widenings in 0..=max_widenings {
+    points = try target.points_near(point, widenings)
+    for i in 0..points.size by 3 {
+      stroke = stroke_at(target, points[i]) else continue
+      if (stroke.center - point).length() <= 4.0 * stroke.spread.sqrt() { return stroke }
+    }
+  }
+
+  none
+}
+
+fn stroke_at(target: Surface, point: Point) -> Stroke? {
+  for widenings in 0..=max_widenings {
+    points = try target.points_near(point, widenings)
+    if points.size >= min_patch_size and stroke_of(points, line_ratio) is some(stroke) {
+      return stroke
+    }
+
+    if widenings > 0 { continue }
+    for (size, ratio) in short_strokes {
+      if points.size >= size and stroke_of(points[..size], ratio) is some(stroke) { return stroke }
+    }
+  }
+
+  none
+}
+
+fn stroke_of(points: [Point], ratio: F64) -> Stroke? {
+  [_, middle, long] = axes_around(points)
+  if middle.value >= ratio * long.value { return none }
+  spread = long.value / F64(points.size)
+  Stroke { points, center: centroid(points), direction: long.direction, spread }
+}
+
+fn sample_strokes(target: Surface) -> Strokes? {
+  var rng = random.new(0)
+  points = target.tree.points
+  sample = rng.sample(points, max(min_sample_size, points.size / thinning))
+  all = parallel.map(sample, point => stroke_at(target, point)).filter_map(stroke => stroke)
+  if all.is_empty() { return none }
+  Strokes { centers: Tree(all.map(stroke => stroke.center)), all }
+}
+
+// Returns the nearest even row that has this stroke, or else the least uneven. Parts of one
+// section, such as a floor, a ledge and a ceiling, can make a row too, but seldom an even one.
+fn Strokes.row_with(self, own: Stroke) -> Row? {
+  var neighbors = List<Stroke>(), rows = List<Row>()
+  while neighbors.size < max_neighbors and not rows.any(row => row.unevenness <= even_ratio) {
+    nearest = @centers.nearest_where(own.center, index => {
+      other = @all[index]
+      own.runs_beside(other) and neighbors.all(neighbor => neighbor.is_apart_from(other))
+    })
+
+    next = @all[nearest else break]
+    rows.append(neighbors.filter_map(neighbor => row_of(own, neighbor, next)))
+    neighbors.push(next)
+  }
+
+  rows.min_by(row => row.unevenness)
+}
+
+fn Stroke.runs_beside(self, other: Stroke) -> Bool {
+  @direction.dot(other.direction).abs() >= max_skew.cos() and @is_apart_from(other)
+}
+
+// Whether the other is too far to the side to be more of the same line, given its bends and noise.
+fn Stroke.is_apart_from(self, other: Stroke) -> Bool {
+  by_bending = (other.center - @center).length_squared() * max_skew.sin().powi(2)
+  @sideways_to(other).length_squared() > max(by_bending, max(@spread, other.spread))
+}
+
+fn Stroke.sideways_to(self, other: Stroke) -> Point {
+  offset = other.center - @center
+  offset - @direction * offset.dot(@direction)
+}
+
+// Seen along the lines, the three are the corners of a triangle. Its two short sides are the gaps.
+fn row_of(own: Stroke, first: Stroke, second: Stroke) -> Row? {
+  (to_first, to_second) = (own.sideways_to(first), own.sideways_to(second))
+  var sides = [to_first, to_second - to_first, -to_second]
+  sides.sort_by(side => side.length_squared())
+  [gap, next_gap, span] = sides
+  if (try gap.normalize()).dot(try next_gap.normalize()) < max_bend.cos() { return none }
+
+  Row {
+    points: own.points + first.points + second.points,
+    across: try span.normalize(),
+    width: span.length(),
+    unevenness: (gap - next_gap).length() / span.length(),
+  }
+}
