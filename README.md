@@ -78,9 +78,9 @@ A free motion can still be lost if the lines are:
 - **Too few.** Each wall or other face needs three. So one or two sections of a corridor count as
   wires, and hold. A curved face needs a line for every 30 degrees that it turns, which is twelve
   along a pipe.
-- **Too far apart.** The gap has to be less than the distance to any other part of the same section
-  that runs the same way, such as the opposite wall or the next stair. For a bare corridor that's
-  2.4 m wide and higher than that, the sections have to be under 2.4 m apart.
+- **Too far apart.** The gap has to be under half the distance to any other part of the same section
+  that runs the same way, such as the opposite wall or the next stair. That's 1.2 m for a bare
+  corridor of 2.4 by 2.8 m. Wider gaps often work, but can't be relied on.
 - **Too coarse or noisy to show as lines.** A line needs about ten points between corners, and the
   lines together have to span ten times its points' spacing. Its noise has to be under a thirtieth
   of the gap, and under fifteen times that spacing.
