@@ -1,9 +1,9 @@
 # Notes
 
 ## Open questions about the spec
-- **Is a coil a lone wire?** Its points are those of a pipe that's scanned in a spiral, so from three
-  turns on it's taken as one, and can slide and turn. A flat wire that winds beside itself three
-  times is likewise taken as a floor.
+- **Is a coil a lone wire?** Its points are those of a pipe that's scanned in a spiral, so from
+  three turns on it's taken as one, and can slide and turn. Any other wire that winds into a row of
+  three for much of its length is taken as a surface too.
 
 ## Rules that must always hold
 1. My cloud is only ever turned and shifted. It's never mirrored, stretched or shrunk.
