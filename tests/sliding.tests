@@ -2,37 +2,8 @@
 import icp { FreeMotion, Options, Point, Pose, Slide, Turn }
 import random
 import vectors { vec3 }
+import ./forms { Form, Pattern }
 import ./shapes { is_close, is_parallel, moved, nudge, random_point, random_pose, scan }
-
-table Form | slides: Size | turns: Size {
-  plane    | 2            | 1
-  sphere   | 0            | 3
-  dome     | 0            | 3
-  cylinder | 1            | 1
-  cone     | 0            | 1
-  ridges   | 1            | 0
-  ramp     | 0            | 1
-  corridor | 1            | 0
-  wire     | 1            | 1
-  corner   | 0            | 0
-  hills    | 0            | 0
-}
-
-fn Form.at(self, u: F64, v: F64) -> Point {
-  match self {
-    :plane => shapes.plane(u, v)
-    :sphere => shapes.sphere(u, v)
-    :dome => shapes.sphere(u, 0.8 + 0.2 * v)
-    :cylinder => shapes.cylinder(u, v)
-    :cone => shapes.cone(u, v)
-    :ridges => shapes.ridges(u, v)
-    :ramp => shapes.ramp(u, v)
-    :corridor => shapes.corridor(u, v)
-    :wire => vec3(0.0, 0.0, u)
-    :corner => shapes.corner(u, v)
-    :hills => shapes.hills(u, v)
-  }
-}
 
 data Free { slides: List<Slide> = [], turns: List<Turn> = [] }
 
@@ -74,19 +45,12 @@ test "each form has just the free motions of its symmetry, with or without noise
   expect (free.slides.size, free.turns.size) == (form.slides, form.turns)
 }
 
-type Pattern = along_u | along_v | slanted
-
-// Samples a form in evenly spaced lines. Slanted ones go round a pipe as a spiral does.
-fn Form.in_lines(self, pattern: Pattern, lines: Size, phase: F64) -> List<Point> {
-  List.filled_by(lines * 300, i => {
-    along = F64(i % 300) / 150.0 - 1.0
-    across = 2.0 * (F64(i / 300) + phase) / F64(lines) - 1.0
-    match pattern {
-      :along_u => @at(along, across)
-      :along_v => @at(across, along)
-      :slanted => @at(along, (across + 0.25 * along + 1.0).floor_mod(2.0) - 1.0)
-    }
-  })
+test "any even scan of a form has just the free motions of its symmetry" (seed: u32) {
+  var rng = random.new(seed)
+  form = Form.all[rng.below(Form.all.size)]
+  (size, noise) = (1500 + rng.below(500), 0.01 * rng.float())
+  (source, target) = (form.scan(edit rng, 300, noise), form.scan(edit rng, size, noise))
+  form.expect_symmetry(edit rng, source, target, 0.9)
 }
 
 test "scanning a surface in lines doesn't change its free motions" (seed: u32, pattern: Pattern) {
