@@ -9,6 +9,7 @@ import ./src/pairing { pair_up }
 import ./src/pose
 import ./src/refining
 import ./src/scan_lines
+import ./src/strays
 import ./src/surface { Surface }
 
 pub type Point = pose.Point
@@ -133,8 +134,10 @@ pub fn align(
   limits = refining.Limits { rounds: options.max_iterations, tolerance: options.tolerance }
   surface = Surface(target)
   refined = refining.refine(source, surface, start, count, limits)
-  touching = scan_lines.bridge(contacts.sample(source, surface, refined.best), surface)
-  free_motions = freedom.free_motions(touching, options.min_grip)
+
+  // The lines are bridged last, since sifting can take a section's own plane for a face.
+  sifted = strays.sift(contacts.sample(source, surface, refined.best), surface)
+  free_motions = freedom.free_motions(scan_lines.bridge(sifted, surface), options.min_grip)
   Alignment {
     pose: refined.best.pose,
     pairs: refined.best.pairs,

@@ -11,7 +11,7 @@ import ./pose { Point }
 import ./rigid_fit { centroid }
 import ./symmetric { Axis, Symmetric, axes_of, parts_of }
 
-const patch_size = 24
+pub const patch_size = 24
 
 // Each sample has a quarter of the points of the last, so its patches are twice as wide.
 const thinning = 4

@@ -3,7 +3,7 @@ import icp { FreeMotion, Point, Pose }
 import math
 import random { Rng }
 import vectors { vec3 }
-import ./shapes { moved, nudge, random_pose }
+import ./shapes { in_cube, moved, nudge, random_pose }
 
 pub table Form | slides: Size | turns: Size {
   plane        | 2            | 1
@@ -37,6 +37,12 @@ pub fn Form.at(self, u: F64, v: F64) -> Point {
 
 pub fn Form.scan(self, edit rng: Rng, size: Size, noise: F64) -> List<Point> {
   shapes.scan(edit rng, size, noise, (u, v) => @at(u, v))
+}
+
+// Returns points that are scattered through the box that holds the form.
+pub fn Form.strays(self, edit rng: Rng, size: Size) -> List<Point> {
+  length = if self == :corridor { 4.0 } else { 1.0 }
+  List.filled_by(size, _ => in_cube(edit rng) * vec3(1.0, length, 1.0))
 }
 
 pub type Pattern = along_u | along_v | slanted

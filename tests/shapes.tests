@@ -9,6 +9,11 @@ pub fn is_close(a: Point, b: Point, tolerance: F64 = 1e-9) -> Bool { (a - b).len
 
 pub fn random_point(edit rng: Rng) -> Point { vec3(rng.normal(), rng.normal(), rng.normal()) }
 
+// Any point whose coordinates are from -1 to 1 is as likely as any other.
+pub fn in_cube(edit rng: Rng) -> Point {
+  vec3(rng.float(), rng.float(), rng.float()) * 2.0 - vec3(1.0, 1.0, 1.0)
+}
+
 // Any rotation is as likely as any other.
 pub fn random_pose(edit rng: Rng) -> Pose {
   parts = [rng.normal(), rng.normal(), rng.normal(), rng.normal()]

@@ -48,7 +48,7 @@ test "each form has just the free motions of its symmetry, with or without noise
 test "any even scan of a form has just the free motions of its symmetry" (seed: u32) {
   var rng = random.new(seed)
   form = Form.all[rng.below(Form.all.size)]
-  (size, noise) = (1500 + rng.below(500), 0.01 * rng.float())
+  (size, noise) = (500 + rng.below(1500), 0.01 * rng.float())
   (source, target) = (form.scan(edit rng, 300, noise), form.scan(edit rng, size, noise))
   form.expect_symmetry(edit rng, source, target, 0.9)
 }
