@@ -138,6 +138,7 @@ fn sample_strokes(target: Surface) -> Strokes? {
 fn Strokes.row_with(self, own: Stroke) -> Row? {
   var neighbors = List<Stroke>(), rows = List<Row>()
   while neighbors.size < max_neighbors and not rows.any(row => row.unevenness <= even_ratio) {
+    if neighbors is [first] and @fan_from(own, first) is some(row) { rows.push(row) }
     nearest = @centers.nearest_where(own.center, index => {
       other = @all[index]
       own.runs_beside(other) and neighbors.all(neighbor => neighbor.is_apart_from(other))
@@ -149,6 +150,15 @@ fn Strokes.row_with(self, own: Stroke) -> Row? {
   }
 
   rows.min_by(row => row.unevenness)
+}
+
+// Where lines fan out, the outermost runs beside the next, but may be too skew to the one after it.
+fn Strokes.fan_from(self, own: Stroke, next: Stroke) -> Row? {
+  third = try @centers.nearest_where(next.center, index => {
+    next.runs_beside(@all[index]) and own.is_apart_from(@all[index])
+  })
+
+  if own.runs_beside(@all[third]) { none } else { row_of(own, next, @all[third]) }
 }
 
 fn Stroke.runs_beside(self, other: Stroke) -> Bool {

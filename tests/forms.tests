@@ -73,7 +73,7 @@ pub fn Form.expect_symmetry(self, edit rng: Rng, source: [Point], target: [Point
 
 // Returns how fast a motion takes the form off itself, as a root mean square. It goes by the form's
 // own formula, and not by any scan of it.
-fn Form.departure(self, motion: FreeMotion, place: Pose) -> F64 {
+pub fn Form.departure(self, motion: FreeMotion, place: Pose) -> F64 {
   var rng = random.new(0)
   squares = List.filled_by(100, _ => {
     (u, v) = (2.0 * rng.float() - 1.0, 2.0 * rng.float() - 1.0)

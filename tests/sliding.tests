@@ -72,6 +72,14 @@ test "scanning a surface in lines doesn't change its free motions" (seed: u32, p
   expect (form, slides, free.size - slides) == (form, form.slides, form.turns)
 }
 
+test "a ramp that's scanned in lines that fan out can turn, with grip to spare" {
+  var rng = random.new(each(0..3))
+  target = Form.ramp.in_lines(:along_v, each(14, 16, 20), 0.5)
+  free = icp.align(Form.ramp.scan(edit rng, 300, 0.0), target, Pose {}, 0.9).free_motions
+  expect free is [:turn(turn)] and turn.grip < 0.08
+  expect Form.ramp.departure(free[0], Pose {}) < 0.05
+}
+
 test "the unit of length makes no difference" {
   form = each(Form.cylinder, Form.corner)
   free = free_of(form, 0.005, each(1e-90, 1000.0, 1e90))
