@@ -17,6 +17,10 @@ const fair_tilt_error = 0.1
 const min_face_size = patch_size / 2
 const max_thickness = 0.03
 
+// A face was picked for being thin, so its error is taken to be that of at least this much noise,
+// as a share of its size. The bend of one scan line, which is flat but covers no area, then fails.
+const min_noise = 0.06
+
 // If half of a patch is on a face, this many triples all miss it about once in a hundred tries.
 const trials = 40
 
@@ -62,7 +66,8 @@ fn surface_patch(contact: Contact, target: Surface) -> Patch? {
     face = face_among(points) else continue
     [thin, middle, long] = axes_around(face)
     frame = Frame { x: long.direction, y: middle.direction, z: thin.direction }
-    sheet = sheet_at(contact.point, face, frame, long.value / F64(face.size)) else continue
+    sheet =
+      sheet_at(contact.point, face, frame, long.value / F64(face.size), min_noise) else continue
     if sheet.tilt_error <= fair_tilt_error { return sheet }
   }
 

@@ -124,14 +124,21 @@ pub data Frame { x: Point, y: Point, z: Point }
 
 // The normal of the best plane is right at the neighbors' center, which on a curved surface may be
 // some way from the point. So this fits a curved sheet, or returns none if they don't pin one down.
-pub fn sheet_at(point: Point, neighbors: [Point], frame: Frame, spread: F64) -> Patch? {
+// Its error is that of at least `min_noise`, which is a share of the square root of `spread`.
+pub fn sheet_at(
+  point: Point,
+  neighbors: [Point],
+  frame: Frame,
+  spread: F64,
+  min_noise: F64 = 0.0,
+) -> Patch? {
   center = centroid(neighbors)
   local = neighbors.map(neighbor => {
     (offset, height) = (neighbor - point, (neighbor - center).dot(frame.z))
     vec3(offset.dot(frame.x), offset.dot(frame.y), height) / spread.sqrt()
   })
 
-  slope = try slope_at_origin(local)
+  slope = try slope_at_origin(local, min_noise)
   normal = frame.z - frame.x * slope.x - frame.y * slope.y
   Patch { shape: :sheet(normal / normal.length()), spread, tilt_error: slope.error }
 }
@@ -141,7 +148,7 @@ type Slope { x: F64, y: F64, error: F64 }
 
 // Fits z as a quadratic in x and y, by least squares. Returns none if the points don't pin one
 // down.
-fn slope_at_origin(points: [Point]) -> Slope? {
+fn slope_at_origin(points: [Point], min_noise: F64) -> Slope? {
   // With few more points than terms, a close fit could be luck.
   if points.size < 12 { return none }
 
@@ -158,7 +165,8 @@ fn slope_at_origin(points: [Point]) -> Slope? {
     math.sum_of(points, point => (math.dot(weights, quadratic_terms(point)) - point.z).powi(2))
   leverage = factored.solve([0.0, 1.0, 0.0, 0.0, 0.0, 0.0])[1]
     + factored.solve([0.0, 0.0, 1.0, 0.0, 0.0, 0.0])[2]
-  Slope { x: weights[1], y: weights[2], error: (leverage * misfit / F64(points.size - 6)).sqrt() }
+  variance = max(misfit / F64(points.size - 6), min_noise * min_noise)
+  Slope { x: weights[1], y: weights[2], error: (leverage * variance).sqrt() }
 }
 
 fn quadratic_terms(point: Point) -> [F64; 6] {

@@ -22,8 +22,18 @@ fn around_corridor(x: F64, centimeters: F64) -> Point {
   }
 }
 
-fn sections(count: Size, gap: F64, first: F64 = 0.0) -> List<Point> {
-  List.filled_by(count * 1040, i => around_corridor(first + gap * F64(i / 1040), F64(i % 1040)))
+// The points of a section are `spacing` centimeters apart.
+fn sections(count: Size, gap: F64, first: F64 = 0.0, spacing: Size = 1) -> List<Point> {
+  size = 1040 / spacing
+  List.filled_by(count * size, i => {
+    around_corridor(first + gap * F64(i / size), F64(i % size * spacing))
+  })
+}
+
+// A profile scanner in the middle of the corridor errs along its rays.
+fn with_range_noise(edit rng: random.Rng, point: Point, noise: F64) -> Point {
+  ray = vec3(0.0, point.y, point.z - 1.4)
+  point + ray * (noise * rng.normal() / ray.length())
 }
 
 fn circles(count: Size, first: F64 = 0.0) -> List<Point> {
@@ -68,6 +78,16 @@ test "a corridor can slide although its sections are noisy" {
   source = sections(20, 0.5, 0.2).map(point => point + random_point(edit rng) * 0.002)
   target = sections(20, 0.5).map(point => point + random_point(edit rng) * 0.002)
   expect_only_slide(source, target)
+}
+
+test "a coarse section isn't taken for a wall, although all its noise is in its own plane" {
+  var rng = random.new(each(0..3))
+  (gap, spacing) = each((0.3, 10), (0.6, 16), (0.6, 23), (0.8, 23))
+  clouds = [0.3 * gap, 0.0].map(first => {
+    sections(10, gap, first, spacing).map(point => with_range_noise(edit rng, point, gap / 31.0))
+  })
+
+  expect_only_slide(rng.sample(clouds[0], 300), clouds[1])
 }
 
 test "an even scan of a corridor can slide over its sections" {
