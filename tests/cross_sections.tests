@@ -23,7 +23,7 @@ fn around_corridor(x: F64, centimeters: F64) -> Point {
 }
 
 // The points of a section are `spacing` centimeters apart.
-fn sections(count: Size, gap: F64, first: F64 = 0.0, spacing: Size = 1) -> List<Point> {
+pub fn sections(count: Size, gap: F64, first: F64 = 0.0, spacing: Size = 1) -> List<Point> {
   size = 1040 / spacing
   List.filled_by(count * size, i => {
     around_corridor(first + gap * F64(i / size), F64(i % size * spacing))
@@ -31,7 +31,7 @@ fn sections(count: Size, gap: F64, first: F64 = 0.0, spacing: Size = 1) -> List<
 }
 
 // A profile scanner in the middle of the corridor errs along its rays.
-fn with_range_noise(edit rng: random.Rng, point: Point, noise: F64) -> Point {
+pub fn with_range_noise(edit rng: random.Rng, point: Point, noise: F64) -> Point {
   ray = vec3(0.0, point.y, point.z - 1.4)
   point + ray * (noise * rng.normal() / ray.length())
 }
@@ -53,7 +53,7 @@ fn is_turn_about_x(motion: FreeMotion) -> Bool {
     and turn.through.cross(along_x).length() < 0.01
 }
 
-fn expect_only_slide(source: [Point], target: [Point]) {
+pub fn expect_only_slide(source: [Point], target: [Point]) {
   found = icp.align(source, target, Pose {}, 0.9)
   expect found.warning() is not none
   expect found.free_motions is [slide] and is_slide_along_x(slide)
@@ -63,7 +63,7 @@ fn expect_slide_and_turn(found: icp.Alignment) {
   expect found.free_motions is [slide, turn] and is_slide_along_x(slide) and is_turn_about_x(turn)
 }
 
-fn expect_held(cloud: [Point]) {
+pub fn expect_held(cloud: [Point]) {
   found = icp.align(cloud, cloud, Pose {}, 1.0)
   expect found.free_motions.is_empty() and found.warning() is none
 }
@@ -122,7 +122,7 @@ test "a lone straight wire can slide and turn" {
 }
 
 // Returns points about 2 cm apart, from one place to another.
-fn line_between(from: Point, to: Point) -> List<Point> {
+pub fn line_between(from: Point, to: Point) -> List<Point> {
   size = ((to - from).length() / 0.02).to_int() else panic("a line's length is finite")
   List.filled_by(size, i => from.mix(to, F64(i) / F64(size)))
 }

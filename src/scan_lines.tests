@@ -1,0 +1,64 @@
+// Through `align`, a wide patch often finds a flat row by itself, and so hides a slip in the rule.
+import vectors { vec3 }
+import /tests/shapes { is_parallel }
+
+const up = vec3(0.0, 0.0, 1.0)
+
+// Returns a line of 41 points that are 0.01 apart. It runs along y, if it isn't turned about z.
+fn line_at(center: Point, degrees: F64 = 0.0) -> List<Point> {
+  direction = vec3(degrees.to_radians().sin(), degrees.to_radians().cos(), 0.0)
+  List.filled_by(41, i => center + direction * (0.01 * F64(i - 20)))
+}
+
+fn at(x: F64, z: F64 = 0.0) -> Point { vec3(x, 0.0, z) }
+
+// Returns the normal that the rule gives a point of the cloud, or none if it isn't on a row.
+fn normal_at(cloud: [Point], point: Point) -> Point? {
+  target = Surface(cloud)
+  contact = Contact { point, partner: point, patch: Patch { shape: :spot, spread: 0.0 } }
+  :sheet(normal) = (try scanned_sheet(contact, target, try sample_strokes(target))).shape else {
+    panic("a row is a sheet")
+  }
+
+  normal
+}
+
+fn is_on_floor(cloud: [Point], point: Point) -> Bool {
+  normal_at(cloud, point) is some(normal) and is_parallel(normal, up, 1e-6)
+}
+
+test "three lines side by side are a surface, and two aren't" {
+  (pair, x) = (line_at(at(0.0)) + line_at(at(1.0)), each(0.0, 1.0))
+  expect normal_at(pair, at(x)) is none
+  expect is_on_floor(pair + line_at(at(2.0)), at(x))
+}
+
+test "lines are side by side if they're within 30 degrees of the next" {
+  (degrees, x) = (each(29.0, 31.0), each(-1.0, 0.0, 1.0))
+  fan = line_at(at(-1.0), -degrees) + line_at(at(0.0)) + line_at(at(1.0), degrees)
+  expect is_on_floor(fan, at(x)) == (degrees < 30.0)
+}
+
+test "a row may bend by 50 degrees" {
+  degrees = each(49.0, 51.0)
+  third = at(degrees.to_radians().cos(), degrees.to_radians().sin())
+  row = line_at(at(-1.0)) + line_at(at(0.0)) + line_at(third)
+  expect (normal_at(row, each(at(-1.0), at(0.0), third)) is not none) == (degrees < 50.0)
+}
+
+test "three pieces of one line aren't a row" {
+  dashes = [0.0, 1.0, 2.0].flat_map(y => line_at(vec3(0.0, y, 0.0)))
+  expect normal_at(dashes, vec3(0.0, 1.0, 0.0)) is none
+}
+
+test "a point is on a row only if it's within a quarter of the row's width from a line" {
+  // The lines are coarse, so that both points are within a stroke's length of the last.
+  row = [0.0, 1.0, 2.0].flat_map(x => line_at(at(x)).map(point => point * vec3(1.0, 10.0, 1.0)))
+  expect is_on_floor(row + [at(2.45)], at(2.45))
+  expect normal_at(row + [at(2.55)], at(2.55)) is none
+}
+
+test "an even row is preferred to an uneven one that's nearer" {
+  floor = [-1.0, 0.0, 1.0].flat_map(x => line_at(at(x)))
+  expect is_on_floor(floor + line_at(at(0.0, 0.3)) + line_at(at(0.0, -0.9)), at(0.0))
+}
