@@ -186,12 +186,17 @@ fn is_in_range(point: Point) -> Bool {
     and point.z.abs() <= max_coordinate
 }
 
+// The limit is written out as README.md gives it, so that a slip in `is_in_range` can't move it.
+spec fn is_measurable(point: Point) -> Bool {
+  -1e100 <= point.x <= 1e100 and -1e100 <= point.y <= 1e100 and -1e100 <= point.z <= 1e100
+}
+
 spec fn is_usable(source: [Point], target: [Point], start: Pose, overlap: F64) -> Bool {
   not source.is_empty()
     and not target.is_empty()
-    and (every point in source { is_in_range(point) })
-    and (every point in target { is_in_range(point) })
-    and is_in_range(start.shift)
+    and (every point in source { is_measurable(point) })
+    and (every point in target { is_measurable(point) })
+    and is_measurable(start.shift)
     and 0.0 < overlap <= 1.0
     and (overlap * F64(source.size)).round() >= 1.0
 }

@@ -23,7 +23,14 @@ type Bounds { low: Point, high: Point }
 // A point of the cloud, by its index, and how far it is from a query.
 pub data Neighbor { index: Size, squared_distance: F64 }
 
-pub fn squared_distance(a: Point, b: Point) -> F64 { (a - b).length_squared() }
+pub fn squared_distance(a: Point, b: Point) -> F64 {
+  // The other claims measure with this function, so it's pinned to Pythagoras.
+  claim identical(result, square(a.x - b.x) + square(a.y - b.y) + square(a.z - b.z))
+
+  (a - b).length_squared()
+}
+
+spec fn square(number: F64) -> F64 { number * number }
 
 pub fn Tree.new(points: [Point]) -> Tree {
   require not points.is_empty()

@@ -75,9 +75,21 @@ fn is_closer(a: Pair, b: Pair) -> Bool {
 }
 
 fn root_mean_square(pairs: [Pair]) -> F64 {
+  claim identical(result, (sum_of_squares(pairs) / F64(pairs.size)).sqrt())
+
   var total = 0.0
-  for pair in pairs { total += pair.squared_distance }
+  for at, pair in pairs {
+    invariant identical(total, sum_of_squares(pairs[..at]))
+
+    total += pair.squared_distance
+  }
+
   (total / F64(pairs.size)).sqrt()
+}
+
+spec fn sum_of_squares(pairs: [Pair]) -> F64 {
+  last = pairs.last() else return 0.0
+  sum_of_squares(pairs[..pairs.size - 1]) + last.squared_distance
 }
 
 // What the package promises of the pairs and the error that it returns with a pose.

@@ -15,6 +15,7 @@ NotARotation is Shown {
 // quaternions, which are easy to keep from drifting.
 pub type Rotation { pub readonly quaternion: Quat<F64>, pub readonly matrix: Mat3<F64> }
   claim is_proper(@matrix)
+  claim is_unit(@quaternion) and @matrix == Mat3.from_quat(@quaternion)
 
 Rotation is Equal
 
@@ -101,7 +102,20 @@ pub fn renormalized(quaternion: Quat<F64>) -> Rotation {
 // A rigid motion. It rotates a point about the origin, and then shifts it.
 pub data Pose { rotation: Rotation = Rotation.identity(), shift: Point = Vec3.zero() }
 
-pub fn Pose.apply(self, point: Point) -> Point { @rotation.apply(point) + @shift }
+pub fn Pose.apply(self, point: Point) -> Point {
+  // A point is moved by the matrix that's proved to be proper and by the shift, and by nothing
+  // else.
+  spec matrix = @rotation.matrix
+  claim identical(result.x, times_row(point, matrix.x.x, matrix.y.x, matrix.z.x) + @shift.x)
+  claim identical(result.y, times_row(point, matrix.x.y, matrix.y.y, matrix.z.y) + @shift.y)
+  claim identical(result.z, times_row(point, matrix.x.z, matrix.y.z, matrix.z.z) + @shift.z)
+
+  @rotation.apply(point) + @shift
+}
+
+spec fn times_row(point: Point, x: F64, y: F64, z: F64) -> F64 {
+  x * point.x + y * point.y + z * point.z
+}
 
 // Returns the motion that does this one and then `next`.
 pub fn Pose.then(self, next: Pose) -> Pose {
