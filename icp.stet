@@ -125,6 +125,11 @@ pub fn align(
     pairing.are_trimmed(result.pairs, result.error, source, target, result.pose)
   }
 
+  // With no rounds, the start is only measured.
+  claim if succeeds and options.max_iterations == 0 {
+    identical(result.pose, start) and not result.is_converged
+  }
+
   count = check_input(source, target, start, overlap)
   if not 0.0 <= options.tolerance <= 1.0 { fail :bad_tolerance }
 
@@ -151,6 +156,14 @@ pub fn align(
 pub fn trimmed_error(source: [Point], target: [Point], at: Pose, overlap: F64) -> F64
     fails Problem {
   claim succeeds == is_usable(source, target, at, overlap)
+
+  // `align` is judged by this error, so it has to be that of the closest pairs at any pose.
+  claim if succeeds {
+    any pairs: List<Pair> {
+      F64(pairs.size) == (overlap * F64(source.size)).round()
+        and pairing.are_trimmed(pairs, result, source, target, at)
+    }
+  }
 
   count = check_input(source, target, at, overlap)
   pair_up(source, Tree(target), at, count).error

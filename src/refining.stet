@@ -31,6 +31,9 @@ pub fn refine(
   require 1 <= count <= source.size
   claim is_genuine(result.best, source, target.tree, count)
   claim is_no_worse(result.best, pair_up(source, target.tree, start, count))
+  claim if limits.rounds == 0 {
+    identical(result.best.pose, start) and not result.is_converged
+  }
 
   at_start = pair_up(source, target.tree, start, count)
   if count > max_direct_pairs {
@@ -68,6 +71,9 @@ fn settle(source: [Point], target: Tree, take first: Pairing, limits: Limits) ->
   proved require is_genuine(first, source, target, first.pairs.size)
   claim is_genuine(result.best, source, target, old first.pairs.size)
   claim is_no_worse(result.best, old first)
+  claim if limits.rounds == 0 {
+    identical(result.best, old first) and not result.is_converged
+  }
 
   var best = first
   for _ in 0..limits.rounds {
@@ -95,6 +101,7 @@ fn glide(source: [Point], target: Surface, take first: Pairing, rounds: Size) ->
   require 1 <= first.pairs.size <= source.size
   proved require is_genuine(first, source, target.tree, first.pairs.size)
   claim is_genuine(result, source, target.tree, old first.pairs.size)
+  claim if rounds == 0 { identical(result, old first) }
 
   var current = first
   for _ in 0..rounds {

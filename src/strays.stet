@@ -34,6 +34,9 @@ const min_solid_size = 24
 
 // Returns the contacts that aren't strays, with patches that leave the strays out.
 pub fn sift(take contacts: List<Contact>, target: Surface) -> List<Contact> {
+  // However many look like strays, enough are left to judge by.
+  claim 5 * result.size >= old contacts.size
+
   patches = parallel.map(contacts, contact => surface_patch(contact, target))
   var on_surface = List<Contact>(), scattered = List<Contact>()
   for i, contact in contacts {
