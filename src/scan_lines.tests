@@ -58,6 +58,16 @@ test "a point is on a row only if it's within a quarter of the row's width from 
   expect normal_at(row + [at(2.55)], at(2.55)) is none
 }
 
+test "a point that's well above a line isn't on it" {
+  row = [0.0, 1.0, 2.0].flat_map(x => line_at(at(x)))
+  expect normal_at(row, at(1.0, 0.5)) is none
+}
+
+test "lines are found although they're only three points apart" {
+  floor = List.filled_by(9, i => line_at(at(0.03 * F64(i)))).flat_map(line => line)
+  expect is_on_floor(floor, at(0.12))
+}
+
 test "an even row is preferred to an uneven one that's nearer" {
   floor = [-1.0, 0.0, 1.0].flat_map(x => line_at(at(x)))
   expect is_on_floor(floor + line_at(at(0.0, 0.3)) + line_at(at(0.0, -0.9)), at(0.0))

@@ -161,6 +161,13 @@ test "a search that's cut short says so" {
     == "the pose isn't certain: it was still moving after max_iterations rounds"
 }
 
+test "a looser tolerance ends the search sooner" {
+  var rng = random.new(3)
+  target = scan(edit rng, 200, 0.0, hills)
+  options = Options { max_iterations: 1, tolerance: 1.0 }
+  expect icp.align(target, target, nudge(edit rng, 0.3), 1.0, options).is_converged
+}
+
 const origin = vec3(0.0, 0.0, 0.0)
 
 test "a cloud or a pose that can't be measured is refused" {

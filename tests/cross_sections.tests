@@ -96,6 +96,13 @@ test "an even scan of a corridor can slide over its sections" {
   expect_only_slide(source, sections(20, 0.5))
 }
 
+test "a few sections don't hold a corridor that's mostly scanned evenly" {
+  var rng = random.new(3)
+  even = List.filled_by(8000, _ => around_corridor(-1.0 - 9.0 * rng.float(), 1040.0 * rng.float()))
+  source = rng.sample(even, 300) + rng.sample(sections(4, 1.0), 200)
+  expect_only_slide(source, even + sections(4, 1.0))
+}
+
 test "a tunnel that's scanned in circles can slide and turn" {
   expect_slide_and_turn(icp.align(circles(40, 0.2), circles(40), Pose {}, 0.9))
 }

@@ -130,7 +130,7 @@ test "too few pairs leave motions free, whatever the surface" {
 }
 
 test "a corridor that's too sparse for good normals still gets a warning" {
-  var rng = random.new(each(0..4))
+  var rng = random.new(each(0..50))
   (source, target) =
     (scan(edit rng, 50, 0.0, shapes.corridor), scan(edit rng, 100, 0.0, shapes.corridor))
   expect icp.align(source, target, nudge(edit rng, 0.05), 0.9).warning() is not none
@@ -150,6 +150,34 @@ test "min_grip sets how gentle a slope still holds" {
   expect icp.align(gentle, gentle, Pose {}, 1.0, Options { min_grip: 0.01 }).free_motions.is_empty()
   bad = Options { min_grip: each(F64.nan(), 0.0, 1.5) }
   expect icp.align(gentle, gentle, Pose {}, 1.0, bad) fails :bad_min_grip
+}
+
+test "by default, a slope holds once 12% of a slide goes across it" {
+  // Each side of this roof has a normal whose x is the grip.
+  grip = each(0.11, 0.135)
+  roof = shapes.grid(60, (u, v) => vec3(u, v, u.abs() * grip.asin().tan()))
+  slides = icp.align(roof, roof, Pose {}, 1.0).free_motions.count(motion => motion is :slide(_))
+  expect slides == if grip < 0.12 { 2 } else { 1 }
+}
+
+test "noise doesn't hold a plane, however low min_grip is" {
+  var rng = random.new(each(0..3))
+  floor = scan(edit rng, 1000, 0.01, shapes.plane)
+  expect icp.align(floor, floor, Pose {}, 1.0, Options { min_grip: 1e-6 }).free_motions.size == 3
+}
+
+test "noise of a fiftieth of its width doesn't hold a surface" {
+  var rng = random.new(each(0..2))
+  form = each(Form.plane, Form.dome, Form.cone, Form.ridges)
+  (source, target) = (form.scan(edit rng, 300, 0.04), form.scan(edit rng, 1500, 0.04))
+  expect icp.align(source, target, Pose {}, 0.9).free_motions.size == form.slides + form.turns
+}
+
+test "a noisy mesh can slide, although it repeats each corner" {
+  var rng = random.new(1)
+  repeats = each(2, 3, 6)
+  mesh = scan(edit rng, 1500, 0.015, shapes.plane).flat_map(corner => List.filled(repeats, corner))
+  expect icp.align(rng.sample(mesh, 300), mesh, Pose {}, 1.0).free_motions.size == 3
 }
 
 test "the warning names each free motion" {

@@ -53,6 +53,21 @@ test "strays don't change a surface's free motions" (seed: u32) {
   form.expect_symmetry(edit rng, source, target, 290.0 / F64(source.size))
 }
 
+test "a noisy surface keeps its free motions with half as many strays as points" {
+  var rng = random.new(each(0..2))
+  form = each(Form.plane, Form.cylinder, Form.ridges, Form.corridor)
+  source = form.scan(edit rng, 300, 0.01) + form.strays(edit rng, 150)
+  target = form.scan(edit rng, 1500, 0.01) + form.strays(edit rng, 750)
+  form.expect_symmetry(edit rng, source, target, 0.65)
+}
+
+test "strays are left out even if they have most of the kept pairs" {
+  var rng = random.new(1)
+  (surface, strays) = (corridor(edit rng, 3000, 0), corridor(edit rng, 0, 900))
+  source = surface[..300] + strays
+  expect is_only_slide(icp.align(source, surface + strays, Pose {}, 1.0).free_motions)
+}
+
 test "a corridor can slide although every patch of it has a corner" {
   var rng = random.new(each(0..8))
   size = each(150, 400)
