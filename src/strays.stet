@@ -24,9 +24,6 @@ const min_noise = 0.06
 // If half of a patch is on a face, this many triples all miss it about once in a hundred tries.
 const trials = 40
 
-// A noisy face only looks thin in a wider patch, but each widening takes in more strays.
-const max_widenings = 1
-
 // Scattered points are something solid, such as a bush, if their patch's radius is under this share
 // of a typical one on the surface. Strays are seldom so dense, though a few may be by chance.
 const solid_ratio = 0.8
@@ -64,17 +61,11 @@ fn surface_patch(contact: Contact, target: Surface) -> Patch? {
   patch = contact.patch
   if patch.shape is :curve(_, _) or patch.tilt_error <= fair_tilt_error { return patch }
 
-  for widenings in 0..=max_widenings {
-    points = target.points_near(contact.partner, widenings) else break
-    face = face_among(points) else continue
-    [thin, middle, long] = axes_around(face)
-    frame = Frame { x: long.direction, y: middle.direction, z: thin.direction }
-    sheet =
-      sheet_at(contact.point, face, frame, long.value / F64(face.size), min_noise) else continue
-    if sheet.tilt_error <= fair_tilt_error { return sheet }
-  }
-
-  none
+  face = try face_among(points_near(contact, target))
+  [thin, middle, long] = axes_around(face)
+  frame = Frame { x: long.direction, y: middle.direction, z: thin.direction }
+  sheet = try sheet_at(contact.point, face, frame, long.value / F64(face.size), min_noise)
+  if sheet.tilt_error <= fair_tilt_error { sheet } else { none }
 }
 
 // Returns the points that are on the thinnest face that's found, by least median of squares.
@@ -100,8 +91,12 @@ fn normal_through(a: Point, b: Point, c: Point) -> Point? {
   (try (b - a).normalize()).cross(try (c - a).normalize()).normalize()
 }
 
+fn points_near(contact: Contact, target: Surface) -> List<Point> {
+  target.points_near(contact.partner, 0) else panic("every cloud has a smallest patch")
+}
+
 fn patch_radius(contact: Contact, target: Surface) -> F64 {
-  radius_of(target.points_near(contact.partner, 0) else panic("every cloud has a smallest patch"))
+  radius_of(points_near(contact, target))
 }
 
 fn radius_of(points: [Point]) -> F64 {
