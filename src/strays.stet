@@ -56,16 +56,27 @@ pub fn sift(take contacts: List<Contact>, target: Surface) -> List<Contact> {
 
 // Returns none if the contact doesn't seem to be on a sheet or a curve.
 fn surface_patch(contact: Contact, target: Surface) -> Patch? {
+  points = points_near(contact, target)
+  if is_alone(points) { return none }
+
   // A fair patch is left alone. A ring whose noise is along the scanner's rays is thinner than the
   // wall that it's on, and would be taken for the face.
   patch = contact.patch
   if patch.shape is :curve(_, _) or patch.tilt_error <= fair_tilt_error { return patch }
 
-  face = try face_among(points_near(contact, target))
+  face = try face_among(points)
   [thin, middle, long] = axes_around(face)
   frame = Frame { x: long.direction, y: middle.direction, z: thin.direction }
   sheet = try sheet_at(contact.point, face, frame, long.value / F64(face.size), min_noise)
   if sheet.tilt_error <= fair_tilt_error { sheet } else { none }
+}
+
+// Whether the first point of a patch is over half as far from the next as from the last. On a
+// sheet, that happens about once in a thousand. Such a stray could be fitted exactly with a scan
+// line.
+fn is_alone(points: [Point]) -> Bool {
+  points.size == patch_size
+    and (points[1] - points[0]).length() > 0.5 * (points[patch_size - 1] - points[0]).length()
 }
 
 // Returns the points that are on the thinnest face that's found, by least median of squares.

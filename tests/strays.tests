@@ -2,7 +2,7 @@
 import icp { FreeMotion, Point, Pose }
 import random { Rng }
 import vectors { vec3 }
-import ./forms { Form }
+import ./forms { Form, Pattern }
 import ./shapes { in_cube, is_parallel, random_point, scan }
 
 // Stretches the corridor's form to 10 long, 2.4 wide and 2.8 high.
@@ -92,4 +92,12 @@ test "a lump isn't taken for strays because a little of it is a surface" {
   label = scan(edit rng, 100, 0.0, (u, v) => vec3(0.1 * u, 0.1 * v, 1.0))
   cloud = List.filled_by(900, _ => in_cube(edit rng)) + label
   expect icp.align(cloud, cloud, Pose {}, 1.0).free_motions.is_empty()
+}
+
+test "a curved surface that's scanned in lines keeps its free motions with one stray in twenty" {
+  var rng = random.new(1)
+  (form, pattern) = (each(Form.sphere, Form.cylinder, Form.ramp), each(Pattern.all))
+  target = form.in_lines(pattern, 16, 0.5) + form.strays(edit rng, 240)
+  source = form.scan(edit rng, 300, 0.0) + form.strays(edit rng, 15)
+  form.expect_symmetry(edit rng, source, target, 0.9)
 }
