@@ -4,6 +4,9 @@
 - **Is a coil a lone wire?** Its points are those of a pipe that's scanned in a spiral, so from
   three turns on it's taken as one, and can slide and turn. Any other wire that winds into a row of
   three for much of its length is taken as a surface too.
+- **Does thin foliage hold a pose?** Its points are those of dust, so beside a surface it holds
+  nothing unless it's clearly denser than that surface. Ground with only thin foliage on it gets a
+  warning that it can slide.
 
 ## Rules that must always hold
 1. My cloud is only ever turned and shifted. It's never mirrored, stretched or shrunk.
@@ -13,7 +16,7 @@
 5. Each kept point is paired with its nearest counterpart, and the pairs and the error that I'm
    given are those of the pose that I'm given.
 6. If my surface could slide or turn, I'm told of that motion, whether it was scanned evenly or in
-   lines, within the limits that README.md gives.
+   lines, and with or without strays, within the limits that README.md gives.
 7. A shape that fixes the pose gets no warning merely for being scanned in lines, within those same
    limits.
 
@@ -32,10 +35,12 @@
 - A strip or a pipe that's only about ten points across can count as a line.
 - The rule for scan lines only affects the free motions. The pose still has the least error that was
   found, which tends to put the source's lines on top of the target's.
+- The rule for strays only affects the free motions too. Something solid needs 24 of the judged pairs
+  to count, and patches that are under 0.8 times as wide as a typical one on the surface.
 - A target of under about 12 points counts as landmarks that hold in every direction, unless they
   lie in a plane or along a line.
 - A motion is also free if its grip is no more than the errors in the target's normals could give
   it, whatever `min_grip` is. So a sparse cloud is warned of more readily.
-- A cloud whose noise is around a twentieth of its width, or a round one of a few dozen points, may
+- A cloud whose noise is a fortieth of its width or more, or a round one of a few dozen points, may
   be taken for a solid lump, and get no warning.
 - Distances under about 1e-160 count as 0, since their squares underflow.

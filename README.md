@@ -85,8 +85,32 @@ A free motion can still be lost if the lines are:
   lines together have to span ten times its points' spacing. Its noise has to be under a thirtieth
   of the gap, and under fifteen times that spacing.
 
-Within those limits, a shape gets no warning for being scanned in lines. But a bump that fits
-between two lines isn't seen, and so holds nothing.
+A scan that's at the edge of two of those at once, such as the coarsest lines with the most noise,
+can lose a motion too. Three coarse sections of a corridor may get turns as well as their slide.
+
+Within those limits, a shape that fixes the pose gets no warning for being scanned in lines. But a
+bump that fits between two lines isn't seen, and so holds nothing.
+
+A spinning scanner's rings are lines too, with the same limits. So 3 cm of noise can lose a tunnel's
+motion where the rings are 9 cm apart. Rings that hardly reach the floor or the ceiling don't hold
+the height, and the warning says so.
+
+## Strays, noise and sparse scans
+Trimming doesn't drop every stray, such as dust or rain, since it may be near one of the other
+cloud's. So **scattered points hold nothing, unless they're clearly denser than the surface,** as a
+bush is. If under a fifth of the kept points are on a surface, the cloud is taken for a solid lump,
+and all of it holds.
+
+A free motion can still be lost if there are:
+- **Too many strays.** Up to one for every two points of an even scan is safe, apart from about one
+  shape in 300, if the noise is under a two-hundredth of the shape's width. For a scan in lines, the
+  limit is one for every twenty. A corridor of 10 by 2.4 by 2.8 m, with 3,000 points and 5 mm of
+  noise, kept its slide in every draw with up to 3,000 strays.
+- **Strays in a dense clump** that's in both clouds. That counts as something solid.
+- **Too few or noisy points.** The target needs about 200, with noise under a seventieth of its
+  width, and then about one shape in 1,000 loses a motion. Near or past those limits, needless
+  motions are much more common than lost ones. A tripod's scan has to be finer where it's noisy: one
+  in steps of 4 degrees, with 15 mm of noise, lost a corridor's slide once in eight draws.
 
 ## How it works
 Each round pairs the points through a k-d tree, keeps the closest pairs, and solves for the best
@@ -97,24 +121,32 @@ Two scans of a million points take about 1.5 seconds on four cores (test/large_s
 ## What's proved
 These hold for every call that returns, with floating-point rounding taken into account.
 - Every rotation's matrix is orthonormal with a determinant of 1, to within 1e-12, so it neither
-  mirrors nor scales.
+  mirrors nor scales. Its quaternion has a length of 1 and gives that matrix. A pose moves a point
+  by that matrix and its shift, and by nothing else.
 - The pose is the start itself, or its trimmed error is lower than the start's. The error and the
   pairs are those of the pose that's returned.
+- The error, from `align` or `trimmed_error`, is the root mean square of the closest pairs'
+  distances, and a squared distance is the sum of the squared differences in x, y and z.
 - The number of pairs is the overlap times the source's size, rounded, and no point of the source is
   in two of them.
 - Each kept point is paired with a nearest point of the target, and no dropped point is closer to
   the target than a kept one.
+- With `max_iterations` of 0, the pose is the start, and doesn't count as converged.
 - `align` refuses just the input that's listed above (a start's shift counts as a coordinate), and
   `warning()` is none only if there's no free motion and the search converged.
 
 ## What's only tested
-- That the search finds the right pose. Returning the start would satisfy the proofs, so it's tested
-  on made-up scans with noise, outliers, partial overlap and regular grids. It hasn't been tried on
-  a real scanner's data.
-- Which motions are free. That's an estimate, tested on eleven shapes with and without noise. It can
-  miss one if the noise is around a twentieth of the cloud's width, or there are only a few dozen
-  points. The rule for scan lines is tested on the same surfaces and on drawn corridors, and its
-  limits were measured on made-up scans.
-- The formulas for moving a point, for a distance and for the root mean square, which the proofs
-  share with the code. They're compared with a plain version that looks at every point.
+- That the search finds the right pose, and when it counts as converged. Returning the start would
+  satisfy the proofs, so it's tested on made-up scans with noise, outliers, partial overlap, regular
+  grids and a tripod's uneven density. It hasn't been tried on a real scanner's data.
+- Which motions are free. That's an estimate, tested on drawn scans of eleven shapes, and of ten of
+  them in lines or with strays. It's also tested on drawn corridors, on six sites as a tripod and a
+  spinning scanner see them, and at the edges of the limits for lines. Every limit and rate above
+  was measured on made-up scans.
+- That a rotation is the one that was asked for, and that `then` and `inverse` combine poses
+  correctly. The proofs only say that the result is a proper rotation.
+- Which `Problem` a refusal gives, and that a tie at the cutoff goes to the earlier point.
+- That the answer is the same on any number of cores. test/any_cores.stet compares all of the
+  machine's with three, two and one.
 - That every call returns, and that its numbers are finite, from coordinates of 1e-320 to 1e98.
+  Indexes and the like that aren't proved are checked at run time, and would panic.
