@@ -35,8 +35,8 @@
 - A strip or a pipe that's only about ten points across can count as a line.
 - The rule for scan lines only affects the free motions. The pose still has the least error that was
   found, which tends to put the source's lines on top of the target's.
-- The rule for strays only affects the free motions too. Something solid needs 24 of the judged pairs
-  to count, and patches that are under 0.8 times as wide as a typical one on the surface.
+- The rule for strays only affects the free motions too. Something solid needs 24 of the judged
+  pairs to count, and patches that are under 0.8 times as wide as a typical one on the surface.
 - A target of under about 12 points counts as landmarks that hold in every direction, unless they
   lie in a plane or along a line.
 - A motion is also free if its grip is no more than the errors in the target's normals could give
