@@ -140,6 +140,11 @@ pub fn align(
   surface = Surface(target)
   refined = refining.refine(source, surface, start, count, limits)
 
+  // The search's claims are about the tree's points, which are the target's.
+  spec best = refined.best
+  prove identical(surface.tree.points, target)
+  prove pairing.are_trimmed(best.pairs, best.error, source, target, best.pose)
+
   // The lines are bridged last, since sifting can take a section's own plane for a face.
   sifted = strays.sift(contacts.sample(source, surface, refined.best), surface)
   free_motions = freedom.free_motions(scan_lines.bridge(sifted, surface), options.min_grip)
