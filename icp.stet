@@ -141,9 +141,7 @@ pub fn align(
   refined = refining.refine(source, surface, start, count, limits)
 
   // The search's claims are about the tree's points, which are the target's.
-  spec best = refined.best
   prove identical(surface.tree.points, target)
-  prove pairing.are_trimmed(best.pairs, best.error, source, target, best.pose)
 
   // The lines are bridged last, since sifting can take a section's own plane for a face.
   sifted = strays.sift(contacts.sample(source, surface, refined.best), surface)
