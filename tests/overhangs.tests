@@ -1,0 +1,15 @@
+// Tests of the warning when the overlap is put too high, so that some of the kept points are past
+// the target's edge.
+import icp { Pose }
+import random
+import vectors { vec3 }
+import ./forms { Form }
+import ./shapes { is_parallel }
+
+test "a corridor can slide although the source is longer than the target" {
+  var rng = random.new(1)
+  source = Form.corridor.scan(edit rng, 2000, 0.005)
+  target = Form.corridor.scan(edit rng, 5000, 0.005).filter(point => point.y.abs() < 3.0)
+  expect icp.align(source, target, Pose {}, each(0.9, 1.0)).free_motions is [:slide(slide)]
+    and is_parallel(slide.direction, vec3(0.0, 1.0, 0.0), 0.05)
+}
