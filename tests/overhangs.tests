@@ -4,7 +4,7 @@ import icp { Pose }
 import random
 import vectors { vec3 }
 import ./forms { Form }
-import ./shapes { is_parallel }
+import ./shapes { is_parallel, scan }
 
 test "a corridor can slide although the source is longer than the target" {
   var rng = random.new(1)
@@ -12,4 +12,13 @@ test "a corridor can slide although the source is longer than the target" {
   target = Form.corridor.scan(edit rng, 5000, 0.005).filter(point => point.y.abs() < 3.0)
   expect icp.align(source, target, Pose {}, each(0.9, 1.0)).free_motions is [:slide(slide)]
     and is_parallel(slide.direction, vec3(0.0, 1.0, 0.0), 0.05)
+}
+
+test "points that have no counterpart don't change a form's free motions" (seed: u32) {
+  var rng = random.new(seed)
+  form = Form.all[rng.below(Form.all.size)]
+  (covered, noise) = (0.75 + 0.2 * rng.float(), 0.005 * rng.float())
+  target = scan(edit rng, 1500, noise, (u, v) => form.at(u, covered * v))
+  overlap = covered + (1.0 - covered) * rng.float().sqrt()
+  form.expect_symmetry(edit rng, form.scan(edit rng, 300, noise), target, overlap)
 }
