@@ -30,6 +30,8 @@
   counts as not converged.
 - Free motions are judged from the target's surface at up to 1,000 of the kept pairs. A feature that
   holds only a percent or so of them doesn't lift the warning.
+- A kept point that's more than a few of the target's spacings from its partner holds nothing,
+  unless it's among the closest fifth of those pairs.
 - Rows of lines count as a surface only if they have a third or more of the kept points that are on
   lines. Otherwise all the lines are wires.
 - A strip or a pipe that's only about ten points across can count as a line.

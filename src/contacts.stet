@@ -19,3 +19,19 @@ pub fn sample(source: [Point], target: Surface, pairing: Pairing) -> List<Contac
     Contact { point, partner: target.tree.points[pair.target], patch: target.patch_at(point) }
   })
 }
+
+// Leaves out the points that have no counterpart, which too high an overlap keeps. From past the
+// target's edge, the nearest patch is a strip along that edge, which would hold like a wire.
+pub fn on_target(contacts: [Contact], target: Surface) -> List<Contact> {
+  // The closest fifth always stay, since a noisy source may be all around a fine target.
+  claim 5 * result.size >= contacts.size
+
+  closest_first = contacts.sorted_by(contact => contact.gap())
+  fifth = (contacts.size + 4) / 5
+  closest_first[..fifth] + parallel.filter(closest_first[fifth..], contact => {
+    target.smallest_patch(contact.partner)
+      .any(point => contact.gap() <= 0.5 * (point - contact.partner).length())
+  })
+}
+
+fn Contact.gap(self) -> F64 { (@point - @partner).length() }

@@ -56,7 +56,7 @@ pub fn sift(take contacts: List<Contact>, target: Surface) -> List<Contact> {
 
 // Returns none if the contact doesn't seem to be on a sheet or a curve.
 fn surface_patch(contact: Contact, target: Surface) -> Patch? {
-  points = points_near(contact, target)
+  points = target.smallest_patch(contact.partner)
   if is_alone(points) { return none }
 
   // A fair patch is left alone. A ring whose noise is along the scanner's rays is thinner than the
@@ -102,12 +102,8 @@ fn normal_through(a: Point, b: Point, c: Point) -> Point? {
   (try (b - a).normalize()).cross(try (c - a).normalize()).normalize()
 }
 
-fn points_near(contact: Contact, target: Surface) -> List<Point> {
-  target.points_near(contact.partner, 0) else panic("every cloud has a smallest patch")
-}
-
 fn patch_radius(contact: Contact, target: Surface) -> F64 {
-  radius_of(points_near(contact, target))
+  radius_of(target.smallest_patch(contact.partner))
 }
 
 fn radius_of(points: [Point]) -> F64 {

@@ -76,10 +76,12 @@ pub fn Surface.patch_at(self, point: Point) -> Patch {
   best
 }
 
-// Returns the points of the smallest patch, or of the one that's been widened so many times.
-// They're nearest first.
+// Returns the points of the smallest patch, nearest first.
+pub fn Surface.smallest_patch(self, point: Point) -> List<Point> { patch_points(@tree, point) }
+
+// Returns the points of the patch that's been widened so many times, nearest first.
 pub fn Surface.points_near(self, point: Point, widenings: Size) -> List<Point>? {
-  if widenings == 0 { return patch_points(@tree, point) }
+  if widenings == 0 { return @smallest_patch(point) }
   patch_points(try @samples.get(widenings - 1), point)
 }
 
