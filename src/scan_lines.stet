@@ -28,7 +28,7 @@ const max_neighbors = 10
 // A noisy line only shows in a wider patch. In a much wider one, a whole pipe would look like one.
 const max_widenings = 2
 
-// Repeated points leave a patch with fewer. Under this many could meet `line_ratio` by chance.
+// A tiny cloud has a patch with fewer points. Under this many could meet `line_ratio` by chance.
 const min_patch_size = 12
 
 // Where lines are close together, only part of a patch is on one. Each row has a number of points
@@ -126,7 +126,7 @@ fn stroke_of(points: [Point], ratio: F64) -> Stroke? {
 
 fn sample_strokes(target: Surface) -> Strokes? {
   var rng = random.new(0)
-  points = target.tree.points
+  points = target.spots().points
   sample = rng.sample(points, max(min_sample_size, points.size / thinning))
   all = parallel.map(sample, point => stroke_at(target, point)).filter_map(stroke => stroke)
   if all.is_empty() { return none }

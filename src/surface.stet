@@ -8,6 +8,7 @@ import random
 import vectors { vec3 }
 import ./kd_tree { Tree }
 import ./pose { Point }
+import ./repeats { without_repeats }
 import ./rigid_fit { centroid }
 import ./symmetric { Axis, Symmetric, axes_of, parts_of }
 
@@ -47,26 +48,38 @@ pub fn Shape.normals(self) -> List<Point> {
   }
 }
 
-pub type Surface { pub readonly tree: Tree, samples: List<Tree> }
+// `tree` has all of the cloud's points. `merged` has them without their repeats, if there are any.
+pub type Surface { pub readonly tree: Tree, merged: Tree?, samples: List<Tree> }
 
 pub fn Surface.new(points: [Point]) -> Surface {
   require not points.is_empty()
   claim identical(result.tree, Tree(points))
 
-  // Every fourth point of a scan could be a few of its columns, so the samples are random. The seed
-  // is fixed, so that a call always gives the same answer.
+  tree = Tree(points)
+  merged = without_repeats(tree)
+  spots = merged else tree
+  samples = samples_of(spots.points)
+  Surface { tree, merged, samples }
+}
+
+// Every fourth point of a scan could be a few of its columns, so the samples are random. The seed
+// is fixed, so that a call always gives the same answer.
+fn samples_of(points: [Point]) -> List<Tree> {
   var rng = random.new(0), samples = List<Tree>(), size = points.size / thinning
   while size >= patch_size {
     samples.push(Tree(rng.sample(points, size)))
     size /= thinning
   }
 
-  Surface { tree: Tree(points), samples }
+  samples
 }
+
+// The points that patches are made of, one for each spot that was recorded.
+pub fn Surface.spots(self) -> read Tree { @merged else @tree }
 
 // Returns the smallest patch that can be trusted, or else the one with the least error.
 pub fn Surface.patch_at(self, point: Point) -> Patch {
-  var best = fit_near(@tree, point)
+  var best = fit_near(@spots(), point)
   for sample in @samples {
     if best.tilt_error <= trusted_tilt_error { break }
     wider = fit_near(sample, point)
@@ -77,19 +90,14 @@ pub fn Surface.patch_at(self, point: Point) -> Patch {
 }
 
 // Returns the points of the smallest patch, nearest first.
-pub fn Surface.smallest_patch(self, point: Point) -> List<Point> { patch_points(@tree, point) }
+pub fn Surface.smallest_patch(self, point: Point) -> List<Point> {
+  @spots().nearest_points(point, patch_size)
+}
 
 // Returns the points of the patch that's been widened so many times, nearest first.
 pub fn Surface.points_near(self, point: Point, widenings: Size) -> List<Point>? {
   if widenings == 0 { return @smallest_patch(point) }
-  patch_points(try @samples.get(widenings - 1), point)
-}
-
-fn patch_points(tree: Tree, point: Point) -> List<Point> {
-  // A mesh repeats its corners, which would make a fit look surer than it is.
-  var neighbors = tree.nearest_points(point, patch_size)
-  neighbors.dedup()
-  neighbors
+  (try @samples.get(widenings - 1)).nearest_points(point, patch_size)
 }
 
 // Returns the principal axes of the points about their center, shortest first.
@@ -101,7 +109,7 @@ pub fn axes_around(points: [Point]) -> [Axis; 3] {
 }
 
 fn fit_near(tree: Tree, point: Point) -> Patch {
-  neighbors = patch_points(tree, point)
+  neighbors = tree.nearest_points(point, patch_size)
   [thin, middle, long] = axes_around(neighbors)
   spread = long.value / F64(neighbors.size)
 
