@@ -54,8 +54,9 @@ const tripod = Scanner { rings: 50, columns: 120, lowest: -60.0, highest: 88.0 }
 const spinner = Scanner { rings: 32, columns: 360, lowest: -30.0, highest: 10.0 }
 const narrow_spinner = Scanner { rings: 16, columns: 360, lowest: -15.0, highest: 15.0 }
 
-// Stands the scanner near the middle of the site, not quite level. Its noise is along its rays.
-fn Scanner.scan(self, edit rng: Rng, site: Site, noise: F64) -> List<Point> {
+// Stands the scanner near the middle of the site, not quite level. Its noise is along its rays,
+// which are the same in each frame.
+fn Scanner.scan(self, edit rng: Rng, site: Site, noise: F64, frames: Size = 1) -> List<Point> {
   from = up * 1.4 + in_cube(edit rng) * vec3(0.5, 0.3, 0.1)
   (tilt, heading) = (nudge(edit rng, 0.02).rotation, tau * rng.float())
   var cloud = List<Point>()
@@ -66,7 +67,9 @@ fn Scanner.scan(self, edit rng: Rng, site: Site, noise: F64) -> List<Point> {
       level = vec3(azimuth.cos(), azimuth.sin(), 0.0)
       ray = tilt.apply(level * elevation.cos() + up * elevation.sin())
       range = site.range(from, ray)
-      if range < max_range { cloud.push(from + ray * (range + noise * rng.normal())) }
+      if range < max_range {
+        cloud += List.filled_by(frames, _ => from + ray * (range + noise * rng.normal()))
+      }
     }
   }
 
@@ -97,6 +100,14 @@ test "a site has just its own free motions, whether it's scanned from a tripod o
   var rng = random.new(each(0..4))
   (site, scanner) = (each(Site.all), each(tripod, spinner))
   site.expect_free_motions(scanner.align(edit rng, site))
+}
+
+test "a corridor can slide although the scanner stood still for ten frames" {
+  var rng = random.new(1)
+  scanner = each(tripod, spinner)
+  source = rng.sample(scanner.scan(edit rng, :corridor, 0.002), 500)
+  target = scanner.scan(edit rng, :corridor, 0.002, 10)
+  Site.corridor.expect_free_motions(icp.align(source, target, Pose {}, 0.9))
 }
 
 test "rings that only reach a room's walls don't hold its height" {
