@@ -2,7 +2,7 @@
 import icp { Point, Pose }
 import random
 import ./forms { Form }
-import ./shapes { nudge }
+import ./shapes { nudge, random_point }
 
 fn repeated(points: [Point], times: Size) -> List<Point> {
   points.flat_map(point => List.filled(times, point))
@@ -31,4 +31,14 @@ test "repeating any of the target's points changes no free motion" (seed: u32, i
   (source, start) = (form.scan(edit rng, 100, 0.005), nudge(edit rng, 0.03))
   expect icp.align(source, once + again, start, 0.9).free_motions
     == icp.align(source, once, start, 0.9).free_motions
+}
+
+test "measuring each spot several times doesn't change a surface's free motions" (seed: u32) {
+  var rng = random.new(seed)
+  surfaces = Form.all.filter(form => form != :wire)
+  form = surfaces[rng.below(surfaces.size)]
+  (times, noise) = (2 + rng.below(20), 0.003 * rng.float())
+  target = repeated(form.scan(edit rng, 500, 0.0), times)
+    .map(spot => spot + random_point(edit rng) * noise)
+  form.expect_symmetry(edit rng, form.scan(edit rng, 300, noise), target, 0.9)
 }

@@ -110,6 +110,15 @@ test "a corridor can slide although the scanner stood still for ten frames" {
   Site.corridor.expect_free_motions(icp.align(source, target, Pose {}, 0.9))
 }
 
+test "more frames don't change a site's free motions" (seed: u32, is_spinning: Bool) {
+  var rng = random.new(seed)
+  (site, scanner) = (Site.all[rng.below(Site.all.size)], if is_spinning { spinner } else { tripod })
+  (frames, noise) = (2 + rng.below(11), 0.005 * rng.float())
+  source = rng.sample(scanner.scan(edit rng, site, noise), 300)
+  target = scanner.scan(edit rng, site, noise, frames)
+  site.expect_free_motions(icp.align(source, target, Pose {}, 0.9))
+}
+
 test "rings that only reach a room's walls don't hold its height" {
   var rng = random.new(each(0..3))
   free = narrow_spinner.align(edit rng, :room).free_motions
