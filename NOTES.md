@@ -32,7 +32,9 @@
   holds only a percent or so of them doesn't lift the warning.
 - A kept point that's more than a few of the target's spacings from its partner holds nothing,
   unless it's among the closest fifth of those pairs.
-- A point that the target lists several times counts once toward its surface.
+- Tight groups of points count as one spot each, if the target has 200 or more of them, of up to
+  1,000 points. So do that many small objects that stand well apart, and their own shapes hold
+  nothing.
 - Rows of lines count as a surface only if they have a third or more of the kept points that are on
   lines. Otherwise all the lines are wires.
 - A strip or a pipe that's only about ten points across can count as a line.

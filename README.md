@@ -112,6 +112,15 @@ A free motion can still be lost if there are:
   motions are much more common than lost ones. A tripod's scan has to be finer where it's noisy: one
   in steps of 4 degrees, with 15 mm of noise, lost a corridor's slide once in eight draws.
 
+## Repeated points
+**A spot counts once, however often the target has it.** So a mesh may list each corner several
+times, and a scanner that stands still may gather many frames. The limits above are for the spots,
+and strays that differ from frame to frame add up.
+
+A free motion can still be lost if the frames' noise is over about a tenth of the spots' spacing, so
+that they run together. With rays 1 degree apart, 5 mm of noise lost no motion in up to 100 frames.
+With 2 cm and ten frames or more, a third of the scans lost one. Pass a single frame of such a scan.
+
 ## How it works
 Each round pairs the points through a k-d tree, keeps the closest pairs, and solves for the best
 rigid motion. That can get caught between the target's samples, so the points are then allowed to

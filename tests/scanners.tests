@@ -110,7 +110,10 @@ test "a corridor can slide although the scanner stood still for ten frames" {
   Site.corridor.expect_free_motions(icp.align(source, target, Pose {}, 0.9))
 }
 
-test "more frames don't change a site's free motions" (seed: u32, is_spinning: Bool) {
+// Each run takes about half a second.
+type FewSeeds = Int where 0 <= it < 16
+
+test "more frames don't change a site's free motions" (seed: FewSeeds, is_spinning: Bool) {
   var rng = random.new(seed)
   (site, scanner) = (Site.all[rng.below(Site.all.size)], if is_spinning { spinner } else { tripod })
   (frames, noise) = (2 + rng.below(11), 0.005 * rng.float())
