@@ -1,0 +1,23 @@
+// Tests of the warning for a target whose depths are rounded to steps, as a depth camera's are.
+import icp { Point, Pose }
+import random
+import vectors { vec3 }
+
+// The middle of a camera's picture of a wall, which is 2 m away along z. Its pixels are 3.5 mm
+// apart there, and its depths go in steps of 12 mm.
+fn wall(normal: Point) -> List<Point> {
+  List.filled_by(160 * 120, i => {
+    ray = vec3(F64(i % 160 - 80) / 580.0, F64(i / 160 - 60) / 580.0, 1.0)
+    ray * ((2.0 * normal.z / ray.dot(normal) / 0.012).round() * 0.012)
+  })
+}
+
+test "a wall can slide within itself, although a depth camera sees it as terraces" {
+  var rng = random.new(1)
+  tilt = each(0.3, 0.6)
+  normal = vec3(0.8 * tilt.sin(), 0.6 * tilt.sin(), tilt.cos())
+  target = wall(normal)
+  free = icp.align(rng.sample(target, 300), target, Pose {}, 0.9).free_motions
+  expect free is [:slide(first), :slide(second), :turn(_)]
+    and first.direction.cross(second.direction).cross(normal).length() < 0.05
+}
