@@ -2,6 +2,8 @@
 import icp { Point, Pose }
 import random
 import vectors { vec3 }
+import ./forms { Form }
+import ./shapes { random_point }
 
 // The middle of a camera's picture of a wall, which is 2 m away along z. Its pixels are 3.5 mm
 // apart there, and its depths go in steps of 12 mm.
@@ -20,4 +22,18 @@ test "a wall can slide within itself, although a depth camera sees it as terrace
   free = icp.align(rng.sample(target, 300), target, Pose {}, 0.9).free_motions
   expect free is [:slide(first), :slide(second), :turn(_)]
     and first.direction.cross(second.direction).cross(normal).length() < 0.05
+}
+
+test "rounding the depths doesn't change a surface's free motions" (seed: u32) {
+  var rng = random.new(seed)
+  surfaces = Form.all.filter(form => form != :wire)
+  form = surfaces[rng.below(surfaces.size)]
+  view = random_point(edit rng).normalize() else panic("a direction of length 0")
+  step = 0.01 + 0.02 * rng.float()
+  target = form.scan(edit rng, 20_000, 0.0).map(point => {
+    depth = point.dot(view)
+    point + view * ((depth / step).round() * step - depth)
+  })
+
+  form.expect_symmetry(edit rng, form.scan(edit rng, 200, 0.0), target, 0.9)
 }
