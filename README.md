@@ -121,6 +121,14 @@ A free motion can still be lost if the frames' noise is over about a tenth of th
 that they run together. With rays 1 degree apart, 5 mm of noise lost no motion in up to 100 frames.
 With 2 cm and ten frames or more, a third of the scans lost one. Pass a single frame of such a scan.
 
+## Rounded depths
+A depth camera rounds its depths, and so sees a slope as terraces. **If the target lies in three or
+more perfectly flat layers, their steps count as noise,** and the terraces hold nothing.
+
+A free motion can still be lost if a step is over about a sixtieth of the shape's width. So it can
+if the terraces are no longer flat and parallel, as when they've been smoothed, or views from
+several places have been merged.
+
 ## How it works
 Each round pairs the points through a k-d tree, keeps the closest pairs, and solves for the best
 rigid motion. That can get caught between the target's samples, so the points are then allowed to

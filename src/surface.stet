@@ -6,6 +6,7 @@
 import math
 import random
 import vectors { vec3 }
+import ./depth_steps { depth_step }
 import ./kd_tree { Tree }
 import ./pose { Point }
 import ./repeats { without_repeats }
@@ -49,7 +50,8 @@ pub fn Shape.normals(self) -> List<Point> {
 }
 
 // `tree` has all of the cloud's points. `merged` has them without their repeats, if there are any.
-pub type Surface { pub readonly tree: Tree, merged: Tree?, samples: List<Tree> }
+// `step` is what their depths were rounded to, and has a length of 0 if they weren't.
+pub type Surface { pub readonly tree: Tree, merged: Tree?, samples: List<Tree>, step: Point }
 
 pub fn Surface.new(points: [Point]) -> Surface {
   require not points.is_empty()
@@ -59,7 +61,8 @@ pub fn Surface.new(points: [Point]) -> Surface {
   merged = without_repeats(tree)
   spots = merged else tree
   samples = samples_of(spots.points)
-  Surface { tree, merged, samples }
+  step = depth_step(spots) else Point.zero()
+  Surface { tree, merged, samples, step }
 }
 
 // Every fourth point of a scan could be a few of its columns, so the samples are random. The seed
@@ -79,10 +82,10 @@ pub fn Surface.spots(self) -> read Tree { @merged else @tree }
 
 // Returns the smallest patch that can be trusted, or else the one with the least error.
 pub fn Surface.patch_at(self, point: Point) -> Patch {
-  var best = fit_near(@spots(), point)
+  var best = fit_near(@spots(), point, @step)
   for sample in @samples {
     if best.tilt_error <= trusted_tilt_error { break }
-    wider = fit_near(sample, point)
+    wider = fit_near(sample, point, @step)
     if wider.tilt_error < best.tilt_error { best = wider }
   }
 
@@ -108,7 +111,7 @@ pub fn axes_around(points: [Point]) -> [Axis; 3] {
   axes_of(scatter)
 }
 
-fn fit_near(tree: Tree, point: Point) -> Patch {
+fn fit_near(tree: Tree, point: Point, step: Point) -> Patch {
   neighbors = tree.nearest_points(point, patch_size)
   [thin, middle, long] = axes_around(neighbors)
   spread = long.value / F64(neighbors.size)
@@ -122,8 +125,10 @@ fn fit_near(tree: Tree, point: Point) -> Patch {
     }
   }
 
+  // Rounding moves a point by up to half a step, even where the patch doesn't show it.
+  min_noise = 0.5 * step.dot(thin.direction).abs() / spread.sqrt()
   frame = Frame { x: long.direction, y: middle.direction, z: thin.direction }
-  if sheet_at(point, neighbors, frame, spread) is some(sheet) { return sheet }
+  if sheet_at(point, neighbors, frame, spread, min_noise) is some(sheet) { return sheet }
 
   is_flat = thin.value <= flat_ratio * middle.value
   Patch { shape: if is_flat { :sheet(thin.direction) } else { :spot }, spread }
