@@ -166,6 +166,12 @@ test "noise doesn't hold a plane, however low min_grip is" {
   expect icp.align(floor, floor, Pose {}, 1.0, Options { min_grip: 1e-6 }).free_motions.size == 3
 }
 
+test "noise doesn't hold a wire, however low min_grip is" {
+  var rng = random.new(1)
+  (source, target) = (Form.wire.scan(edit rng, 300, 0.005), Form.wire.scan(edit rng, 1500, 0.005))
+  expect icp.align(source, target, Pose {}, 0.9, Options { min_grip: 0.02 }).free_motions.size == 2
+}
+
 test "noise of a fiftieth of its width doesn't hold a surface" {
   var rng = random.new(each(0..2))
   form = each(Form.plane, Form.dome, Form.cone, Form.ridges)
