@@ -172,6 +172,28 @@ test "noise doesn't hold a wire, however low min_grip is" {
   expect icp.align(source, target, Pose {}, 0.9, Options { min_grip: 0.02 }).free_motions.size == 2
 }
 
+table Outline | motions: Size {
+  wire        | 2
+  rails       | 1
+  ring        | 1
+}
+
+fn Outline.at(self, u: F64, v: F64) -> Point {
+  match self {
+    :wire => vec3(u, 0.0, 0.0)
+    :rails => vec3(u, 0.5.copysign(v), 0.0)
+    :ring => shapes.cylinder(u, 0.0)
+  }
+}
+
+test "a noisy outline keeps its free motions at any min_grip" (seed: u32, outline: Outline) {
+  var rng = random.new(seed)
+  noise = 0.001 + 0.004 * rng.float()
+  clouds = [300, 1500].map(size => scan(edit rng, size, noise, (u, v) => outline.at(u, v)))
+  options = Options { min_grip: 0.1.pow(1.0 + 5.0 * rng.float()) }
+  expect icp.align(clouds[0], clouds[1], Pose {}, 0.9, options).free_motions.size == outline.motions
+}
+
 test "noise of a fiftieth of its width doesn't hold a surface" {
   var rng = random.new(each(0..2))
   form = each(Form.plane, Form.dome, Form.cone, Form.ridges)
