@@ -91,12 +91,11 @@ fn false_grip(contacts: [Contact]) -> F64 {
   total = math.sum_of(contacts, contact => {
     Patch { shape, tilt_error, .. } = contact.patch
 
+    // A motion meets about half of a sheet's error, which leaves a margin, but all of a curve's.
+    margin = if shape is :curve(_, _) { 2.0 } else { 1.0 }
+
     // However wrong a normal is, it can't give a grip of more than 1.
-    if shape is :sheet(_) and tilt_error.is_finite() {
-      min(tilt_error * tilt_error, 1.0)
-    } else {
-      0.0
-    }
+    if tilt_error.is_finite() { min(margin * tilt_error * tilt_error, 1.0) } else { 0.0 }
   })
 
   (total / F64(contacts.size)).sqrt()

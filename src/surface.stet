@@ -21,9 +21,9 @@ const thinning = 4
 // A normal is trusted if its standard error is at most this many radians.
 const trusted_tilt_error = 0.05
 
-// A scan line looks like a curve until the patch reaches the next line. So a curve is given this
-// error, which loses to any fair sheet.
-const curve_tilt_error = 0.15
+// A scan line looks like a curve until the patch reaches the next line. So a curve is doubted as
+// much as a sheet with this error, and loses to any fair one.
+const curve_doubt = 0.15
 
 // A patch counts as a line if its variance across is under this share of its variance along.
 pub const line_ratio = 0.1
@@ -39,6 +39,10 @@ pub type Shape = sheet(Point) | curve(Point, Point) | spot
 // `spread` is the variance of the patch along its longest side, and `tilt_error` is the standard
 // error of its normals.
 pub data Patch { shape: Shape, spread: F64, tilt_error: F64 = F64.infinity() }
+
+fn Patch.doubt(self) -> F64 {
+  if @shape is :curve(_, _) { curve_doubt } else { @tilt_error }
+}
 
 // Returns the directions in which a point can't move without leaving the shape.
 pub fn Shape.normals(self) -> List<Point> {
@@ -84,9 +88,9 @@ pub fn Surface.spots(self) -> read Tree { @merged else @tree }
 pub fn Surface.patch_at(self, point: Point) -> Patch {
   var best = fit_near(@spots(), point, @step)
   for sample in @samples {
-    if best.tilt_error <= trusted_tilt_error { break }
+    if best.doubt() <= trusted_tilt_error { break }
     wider = fit_near(sample, point, @step)
-    if wider.tilt_error < best.tilt_error { best = wider }
+    if wider.doubt() < best.doubt() { best = wider }
   }
 
   best
@@ -118,10 +122,11 @@ fn fit_near(tree: Tree, point: Point, step: Point) -> Patch {
 
   if spread <= 0.0 { return Patch { shape: :spot, spread } }
   if middle.value < line_ratio * long.value {
+    variance = max(thin.value + middle.value, 0.0) / F64(max(neighbors.size - 2, 1))
     return Patch {
       shape: :curve(thin.direction, middle.direction),
       spread,
-      tilt_error: curve_tilt_error,
+      tilt_error: (variance / long.value).sqrt(),
     }
   }
 
