@@ -26,6 +26,11 @@ test "a quaternion of any length gives the same rotation" {
   expect is_close(rotation.apply(vec3(1.0, 0.0, 0.0)), vec3(0.0, 1.0, 0.0))
 }
 
+test "a tiny or huge axis gives a rotation too" {
+  size = each(5e-324, 1e-200, 1e-160, 1e200, F64.max_value())
+  expect Rotation.about(vec3(size, size, 0.0), 1.0).radians().is_near(1.0, 1e-12)
+}
+
 test "numbers that describe no rotation are refused" {
   part = each(0.0, F64.nan(), F64.infinity())
   expect Rotation.from_quaternion(Quat { parts: [0.0, part, 0.0, 0.0] }) fails NotARotation {}
