@@ -31,6 +31,14 @@ test "a tiny or huge axis gives a rotation too" {
   expect Rotation.about(vec3(size, size, 0.0), 1.0).radians().is_near(1.0, 1e-12)
 }
 
+type Exponent = Int where -1000 <= it <= 1000
+
+test "an axis's length makes no difference to its rotation" (seed: u32, exponent: Exponent) {
+  var rng = random.new(seed)
+  (axis, radians) = (random_point(edit rng), rng.normal())
+  expect Rotation.about(axis * 2.0.pow(F64(exponent)), radians) == Rotation.about(axis, radians)
+}
+
 test "numbers that describe no rotation are refused" {
   part = each(0.0, F64.nan(), F64.infinity())
   expect Rotation.from_quaternion(Quat { parts: [0.0, part, 0.0, 0.0] }) fails NotARotation {}
