@@ -74,7 +74,9 @@ pub fn Rotation.identity() -> Rotation {
 
 // Turns counterclockwise as seen from the tip of the axis, which may have any length but 0.
 pub fn Rotation.about(axis: Point, radians: F64) -> Rotation fails NotARotation {
-  Rotation.from_quaternion(Quat.from_axis_angle(axis, radians) else fail NotARotation {})
+  // As with a quaternion, dividing by the largest part keeps the squares in range.
+  scaled = axis / axis.max_abs_component()
+  Rotation.from_quaternion(Quat.from_axis_angle(scaled, radians) else fail NotARotation {})
 }
 
 // Accepts a matrix that has been rounded to four places or so, but not one that mirrors or scales.
