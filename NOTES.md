@@ -7,6 +7,15 @@
 - **Does thin foliage hold a pose?** Its points are those of dust, so beside a surface it holds
   nothing unless it's clearly denser than that surface. Ground with only thin foliage on it gets a
   warning that it can slide.
+- **Should a point that's repeated many times count once in the pairs?** It counts every time. So if
+  a sixth of each cloud is the placeholder (0, 0, 0), the pose can stay near the start with no
+  warning. Dropping repeats would change the number of pairs, so the caller has to leave them out.
+- **Should a target that's too poor to judge get a warning of its own?** It gets none. So a ball of
+  40 points, a floor in two scan lines, or one whose noise is a fifteenth of its width can come back
+  as certain. Warning of them all would warn of real landmarks, wires and solid lumps too.
+- **Is a pole in front of a wall part of the wall's row?** If the wall is scanned in lines that run
+  the same way, it can be, since a row may bend by 50 degrees. The pole then holds less, and there
+  may be a needless turn.
 
 ## Rules that must always hold
 1. My cloud is only ever turned and shifted. It's never mirrored, stretched or shrunk.
@@ -15,14 +24,15 @@
 4. No pair that was dropped is closer than one that was kept.
 5. Each kept point is paired with its nearest counterpart, and the pairs and the error that I'm
    given are those of the pose that I'm given.
-6. If my surface could slide or turn, I'm told of that motion, whether it was scanned evenly or in
-   lines, and with or without strays, within the limits that README.md gives.
+6. If my surface could slide or turn, I'm told of that motion, within the limits that README.md
+   gives. That's so whether it was scanned evenly or in lines, and despite strays, repeated points,
+   rounded depths or too high an overlap.
 7. A shape that fixes the pose gets no warning merely for being scanned in lines, within those same
    limits.
 
 ## Other rules that a user would notice
 - The number of pairs is the overlap's share of the source, rounded to the nearest whole number,
-  with a half going up.
+  with a half going up. The product is an F64, so 0.7 of 45 falls just short of 31.5, and gives 31.
 - Several points of the source may be paired with the same point of the target.
 - Of pairs that are equally close, those that come first in the source are kept.
 - The same input always gives the same answer, on any number of cores.
@@ -48,4 +58,5 @@
   it, whatever `min_grip` is. So a sparse cloud is warned of more readily.
 - A cloud whose noise is a fortieth of its width or more, or a round one of a few dozen points, may
   be taken for a solid lump, and get no warning.
+- Clouds near opposite ends of ±1e100 can give a shift beyond it, which `trimmed_error` refuses.
 - Distances under about 1e-160 count as 0, since their squares underflow.

@@ -42,7 +42,10 @@ demo/main.stet aligns noisy scans that partly overlap, and shows a warning. Buil
   place, and the only sign of that may be a large `error`.
 - **`overlap`** is the share of the source that has a counterpart, over 0 and up to 1. Put it a
   little under the truth. If it's too high, points with no counterpart drag the pose off, and if
-  it's far too low, the search is slow and may not converge.
+  it's far too low, the search is slow and may not converge. At one and a half times the truth, a
+  free motion is now and then lost too.
+- **Leave out placeholders,** such as the (0, 0, 0) that some scanners give for a missed ray. Those
+  of the two clouds pair up, and many of them can pin the pose near the start, with no warning.
 
 | The result has | Which is |
 |-|-|
@@ -57,7 +60,7 @@ demo/main.stet aligns noisy scans that partly overlap, and shows a warning. Buil
 |-|-|-|
 | `max_iterations` | 200 | The most rounds in each stage of the search. |
 | `tolerance` | 1e-5 | A stage ends once a round lowers the error by no more than this share. |
-| `min_grip` | 0.12 | A motion is free if less than this share of it goes across the surface. Lower it for clean scans of gentle slopes, and raise it for very noisy or sparse ones. |
+| `min_grip` | 0.12 | A motion is free if less than this share of it goes across the surface. Lower it for clean scans of gentle slopes, and raise it for very noisy or sparse ones. The limits below are for the default, and at 0.05 or less a curved shape or a corner now and then loses a motion. |
 
 A point is a `vectors.Vec3<F64>`. A `Rotation` comes from `identity`, `about`, `from_quaternion` or
 `from_matrix`, and its `quaternion` and `matrix` are those of extra/space. `align` fails with a
@@ -158,8 +161,8 @@ These hold for every call that returns, with floating-point rounding taken into 
   grids and a tripod's uneven density. It hasn't been tried on a real scanner's data.
 - Which motions are free. That's an estimate, tested on drawn scans of eleven shapes, and of ten of
   them in lines or with strays. It's also tested on drawn corridors, on six sites as a tripod and a
-  spinning scanner see them, and at the edges of the limits for lines. Every limit and rate above
-  was measured on made-up scans.
+  spinning scanner see them, at the edges of the limits for lines, and with repeated points, rounded
+  depths or too high an overlap. Every limit and rate above was measured on made-up scans.
 - That a rotation is the one that was asked for, and that `then` and `inverse` combine poses
   correctly. The proofs only say that the result is a proper rotation.
 - Which `Problem` a refusal gives, and that a tie at the cutoff goes to the earlier point.
