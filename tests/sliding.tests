@@ -143,6 +143,13 @@ test "scattered points and landmarks are held, but one alone can turn" {
   expect icp.align(points, points, Pose {}, 1.0).free_motions.size == if size == 1 { 3 } else { 0 }
 }
 
+test "a scan can turn any way about a target that's all one point" {
+  var rng = random.new(1)
+  blank_frame = List.filled(1000, Point.zero())
+  free = icp.align(Form.hills.scan(edit rng, 300, 0.0), blank_frame, Pose {}, 0.9).free_motions
+  expect free is [:turn(_), :turn(_), :turn(_)]
+}
+
 test "min_grip sets how gentle a slope still holds" {
   var rng = random.new(5)
   gentle = scan(edit rng, 500, 0.0, (u, v) => shapes.hills(u, v) * vec3(1.0, 1.0, 0.1))
