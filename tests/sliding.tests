@@ -150,6 +150,20 @@ test "a scan can turn any way about a target that's all one point" {
   expect free is [:turn(_), :turn(_), :turn(_)]
 }
 
+test "any source can turn about a lone point or a straight wire" (seed: u32, is_wire: Bool) {
+  var rng = random.new(seed)
+  target = if is_wire { Form.wire.scan(edit rng, 1000, 0.0) } else { [Point.zero()] }
+  form = Form.all[rng.below(Form.all.size)]
+  source = form.scan(edit rng, 1 + rng.below(300), 0.05 * rng.float())
+  free = icp.align(source, target, nudge(edit rng, 0.1), 1.0).free_motions
+  turns = free.filter_map(motion => if motion is :turn(turn) { some(turn) } else { none })
+  if is_wire {
+    expect turns.any(turn => is_about_z(turn)) or turns.size == 3
+  } else {
+    expect turns.size == 3 and turns.all(turn => is_close(turn.through, Point.zero()))
+  }
+}
+
 test "min_grip sets how gentle a slope still holds" {
   var rng = random.new(5)
   gentle = scan(edit rng, 500, 0.0, (u, v) => shapes.hills(u, v) * vec3(1.0, 1.0, 0.1))
