@@ -52,9 +52,9 @@ type Hold { arm: Point, normal: Point }
 pub fn free_motions(contacts: [Contact], min_grip: F64) -> List<FreeMotion> {
   require not contacts.is_empty()
 
-  center = centroid(contacts.map(contact => contact.point))
+  center = centroid(contacts.map(contact => held_at(contact)))
   holds = contacts.flat_map(contact => {
-    contact.patch.shape.normals().map(normal => Hold { arm: contact.point - center, normal })
+    contact.patch.shape.normals().map(normal => Hold { arm: held_at(contact) - center, normal })
   })
 
   needed = max(min_grip, false_grip(contacts))
@@ -84,6 +84,11 @@ pub fn free_motions(contacts: [Contact], min_grip: F64) -> List<FreeMotion> {
   }
 
   free
+}
+
+// A point that's beside a wire or a landmark can circle it, so it's held as its partner would be.
+fn held_at(contact: Contact) -> Point {
+  if contact.patch.shape is :sheet(_) { contact.point } else { contact.partner }
 }
 
 // Returns the grip that a free motion could seem to have, just from the errors in the normals.
@@ -132,7 +137,7 @@ fn principal_turns(
   for contact in contacts {
     for direction in Shape.spot.normals() {
       inertia.add_square(
-        parts_of(leverage(Hold { arm: contact.point - center, normal: direction }, shifts))
+        parts_of(leverage(Hold { arm: held_at(contact) - center, normal: direction }, shifts))
       )
     }
   }

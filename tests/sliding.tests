@@ -212,7 +212,8 @@ test "a noisy outline keeps its free motions at any min_grip" (seed: u32, outlin
   noise = 0.001 + 0.004 * rng.float()
   clouds = [300, 1500].map(size => scan(edit rng, size, noise, (u, v) => outline.at(u, v)))
   options = Options { min_grip: 0.1.pow(1.0 + 5.0 * rng.float()) }
-  expect icp.align(clouds[0], clouds[1], Pose {}, 0.9, options).free_motions.size == outline.motions
+  free = icp.align(clouds[0], clouds[1], Pose {}, 0.9, options).free_motions
+  expect free.size == outline.motions
 }
 
 test "noise of a fiftieth of its width doesn't hold a surface" {
