@@ -25,6 +25,14 @@ test "a wall can slide within itself, although a depth camera sees it as terrace
 }
 
 test "rounding the depths doesn't change a surface's free motions" (seed: u32) {
+  expect_symmetry_when_rounded(seed)
+}
+
+test "narrow terraces on separate ridges aren't taken for the lines of one surface" {
+  expect_symmetry_when_rounded(8195)
+}
+
+fn expect_symmetry_when_rounded(seed: u32) {
   var rng = random.new(seed)
   surfaces = Form.all.filter(form => form != :wire)
   form = surfaces[rng.below(surfaces.size)]
