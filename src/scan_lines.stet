@@ -10,7 +10,7 @@ import ./contacts { Contact }
 import ./kd_tree { Tree }
 import ./pose { Point }
 import ./rigid_fit { centroid }
-import ./surface { Frame, Patch, Surface, axes_around, line_ratio, sheet_at }
+import ./surface { Frame, Patch, Surface, axes_around, line_ratio, sheet_at, trusted_tilt_error }
 
 // Lines run side by side if their directions differ by at most this much.
 const max_skew = 30.0.to_radians()
@@ -84,8 +84,21 @@ fn scanned_sheet(contact: Contact, target: Surface, strokes: Strokes) -> Patch? 
   // A point that's out in the gap belongs to something else, such as an end wall.
   if (contact.partner - own.center).dot(row.across).abs() > row.width / 4.0 { return none }
 
+  if spreads_past(contact.patch, own, target) { return contact.patch }
+
   frame = Frame { x: row.across, y: own.direction, z: row.across.cross(own.direction) }
   sheet_at(contact.point, row.points, frame, own.spread)
+}
+
+// Whether a trusted sheet has more of the cloud on both sides of the stroke. The stroke is then a
+// streak on that sheet, such as a narrow terrace. A section's own plane has nothing outside it.
+fn spreads_past(patch: Patch, stroke: Stroke, target: Surface) -> Bool {
+  :sheet(normal) = patch.shape else return false
+  sideways = normal.cross(stroke.direction) * (4.0 * stroke.spread.sqrt())
+  patch.tilt_error <= trusted_tilt_error
+    and [stroke.center + sideways, stroke.center - sideways].all(side => {
+      target.spots().nearest(side).squared_distance < sideways.length_squared() / 4.0
+    })
 }
 
 // A line has no stroke at a corner, so this also takes one that's within about its own length.

@@ -19,7 +19,7 @@ pub const patch_size = 24
 const thinning = 4
 
 // A normal is trusted if its standard error is at most this many radians.
-const trusted_tilt_error = 0.05
+pub const trusted_tilt_error = 0.05
 
 // A scan line looks like a curve until the patch reaches the next line. So a curve is doubted as
 // much as a sheet with this error, and loses to any fair one.
