@@ -36,6 +36,14 @@ pub fn with_range_noise(edit rng: random.Rng, point: Point, noise: F64) -> Point
   point + ray * (noise * rng.normal() / ray.length())
 }
 
+// A grid that fills the corridor at x = -0.5. Its points are `spacing` centimeters apart.
+pub fn end_wall(spacing: Size = 2) -> List<Point> {
+  (columns, step) = (240 / spacing + 1, F64(spacing) / 100.0)
+  List.filled_by(columns * (280 / spacing + 1), i => {
+    vec3(-0.5, step * F64(i % columns) - 1.2, step * F64(i / columns))
+  })
+}
+
 fn circles(count: Size, first: F64 = 0.0) -> List<Point> {
   List.filled_by(count * 1000, i => {
     angle = tau * F64(i % 1000) / 1000.0
@@ -43,7 +51,7 @@ fn circles(count: Size, first: F64 = 0.0) -> List<Point> {
   })
 }
 
-fn is_slide_along_x(motion: FreeMotion) -> Bool {
+pub fn is_slide_along_x(motion: FreeMotion) -> Bool {
   motion is :slide(slide) and is_parallel(slide.direction, along_x, three_degrees)
 }
 
@@ -108,8 +116,7 @@ test "a tunnel that's scanned in circles can slide and turn" {
 }
 
 test "an end wall holds a corridor that's scanned in sections" {
-  wall = List.filled_by(121 * 141, i => vec3(-0.5, 0.02 * F64(i % 121) - 1.2, 0.02 * F64(i / 121)))
-  expect_held(sections(20, 0.5) + wall)
+  expect_held(sections(20, 0.5) + end_wall())
 }
 
 test "hills that are scanned in lines are held" {
