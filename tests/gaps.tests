@@ -1,7 +1,10 @@
 // Tests of the warning for two scans in lines, when the lines don't coincide.
 import icp { Options, Point, Pose }
+import random { Rng }
+import vectors { vec3 }
 import ./cross_sections { end_wall, expect_only_slide, is_slide_along_x, sections }
-import ./shapes { hills }
+import ./forms { Form, Pattern }
+import ./shapes { hills, is_parallel, moved, random_point, random_pose }
 
 const no_search = Options { max_iterations: 0 }
 
@@ -31,4 +34,63 @@ test "a corridor can't turn, although only one of the sections coincides" {
 
 test "a corridor can slide although the source's sections go on past the target's" {
   expect_only_slide(each(sections(20, 0.5), sections(38, 0.25, 0.125)), sections(15, 0.5))
+}
+
+// Each run aligns thousands of points.
+type FewSeeds = Int where 0 <= it < 40
+
+// Returns four to ten sections from x = 0, whose gaps are uneven and at most `gap`.
+fn uneven_sections(edit rng: Rng, gap: F64) -> List<Point> {
+  var cloud = List<Point>(), x = 0.0
+  for _ in 0..4 + rng.below(7) {
+    cloud += sections(1, 0.0, x)
+    x += gap * (0.5 + 0.5 * rng.float())
+  }
+
+  cloud
+}
+
+test "wherever its sections fall, a corridor only slides, or is held by its end wall" (
+  seed: FewSeeds,
+  has_end_wall: Bool,
+) {
+  var rng = random.new(seed)
+  (gap, noise) = (0.5 + 0.6 * rng.float(), 0.004 * F64(rng.below(2)))
+  var target = uneven_sections(edit rng, gap)
+  length = target[target.size - 1].x
+  count = 3 + rng.below(10)
+  var source =
+    rng.sample(sections(count, length / F64(count), rng.float() * length / F64(count)), 300)
+  if has_end_wall {
+    target += end_wall(4)
+    source += rng.sample(end_wall(4), 100)
+  }
+
+  size = [1e-90, 1.0, 1e90][rng.below(3)]
+  place = Pose { rotation: random_pose(edit rng).rotation }
+  clouds = [source, moved(target, place)].map(
+    cloud => cloud.map(point => (point + random_point(edit rng) * noise) * size)
+  )
+  free = icp.align(clouds[0], clouds[1], place, 1.0, no_search).free_motions
+  if has_end_wall {
+    expect free.is_empty()
+  } else {
+    expect free is [:slide(slide)]
+      and is_parallel(slide.direction, place.rotation.apply(vec3(1.0, 0.0, 0.0)), 0.05)
+  }
+}
+
+test "wherever its lines fall, a surface has just the free motions of its symmetry" (
+  seed: FewSeeds,
+  pattern: Pattern,
+) {
+  var rng = random.new(seed)
+  surfaces = Form.all.filter(form => form != :wire)
+  form = surfaces[rng.below(surfaces.size)]
+  lines = 16 + rng.below(4)
+  source = rng.sample(form.in_lines(pattern, lines + rng.below(3), 0.01 + 0.2 * rng.float()), 300)
+  free = icp.align(source, form.in_lines(pattern, lines, 0.5), Pose {}, 1.0, no_search).free_motions
+  slides = free.count(motion => motion is :slide(_))
+  expect (form, slides, free.size - slides) == (form, form.slides, form.turns)
+  for motion in free { expect form.departure(motion, Pose {}) < 0.1 }
 }
