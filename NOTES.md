@@ -27,8 +27,8 @@
 6. If my surface could slide or turn, I'm told of that motion, within the limits that README.md
    gives. That's so whether it was scanned evenly or in lines, and despite strays, repeated points,
    rounded depths or too high an overlap.
-7. A shape that fixes the pose gets no warning merely for being scanned in lines, within those same
-   limits.
+7. A shape that fixes the pose gets no warning merely for being scanned in lines, whether or not the
+   two scans' lines coincide, within those same limits.
 
 ## Other rules that a user would notice
 - The number of pairs is the overlap's share of the source, rounded to the nearest whole number,
@@ -41,12 +41,15 @@
 - Free motions are judged from the target's surface at up to 1,000 of the kept pairs. A feature that
   holds only a percent or so of them doesn't lift the warning.
 - A kept point that's more than a few of the target's spacings from its partner holds nothing,
-  unless it's among the closest fifth of those pairs.
+  unless it's in a gap between scan lines, or among the fifth of those pairs that are closest to the
+  surface.
+- A point is in a gap if it has a line on each side, of which the nearer is in a row, and it's within
+  an eighth of a gap or a few spacings from the plane through both.
 - Tight groups of points count as one spot each, if the target has 200 or more of them, of up to
   1,000 points. So do that many small objects that stand well apart, and their own shapes hold
   nothing.
 - Rows of lines count as a surface only if they have a third or more of the kept points that are on
-  lines. Otherwise all the lines are wires.
+  lines. Otherwise the points on all the lines hold as on wires.
 - A strip or a pipe that's only about ten points across can count as a line.
 - The rule for scan lines only affects the free motions. The pose still has the least error that was
   found, which tends to put the source's lines on top of the target's.

@@ -91,8 +91,10 @@ A free motion can still be lost if the lines are:
 A scan that's at the edge of two of those at once, such as the coarsest lines with the most noise,
 can lose a motion too. Three coarse sections of a corridor may get turns as well as their slide.
 
-Within those limits, a shape that fixes the pose gets no warning for being scanned in lines. But a
-bump that fits between two lines isn't seen, and so holds nothing.
+Within those limits, a shape that fixes the pose gets no warning for being scanned in lines, whether
+or not the two scans' lines coincide. A kept point in the gap between two lines holds as it would on
+an even scan, and one that's past the last line or the lines' ends holds nothing. A bump that fits
+between two lines isn't seen, and so holds nothing either.
 
 A spinning scanner's rings are lines too, with the same limits. So 3 cm of noise can lose a tunnel's
 motion where the rings are 9 cm apart. Rings that hardly reach the floor or the ceiling don't hold

@@ -143,11 +143,13 @@ pub fn align(
   // The search's claims are about the tree's points, which are the target's.
   prove identical(surface.tree.points, target)
 
-  touching = contacts.on_target(contacts.sample(source, surface, refined.best), surface)
+  sampled = contacts.sample(source, surface, refined.best)
+  lines = scan_lines.find(sampled, surface)
+  touching = contacts.on_target(scan_lines.fill_gaps(sampled, surface, lines), surface)
 
   // The lines are bridged last, since sifting can take a section's own plane for a face.
   sifted = strays.sift(touching, surface)
-  free_motions = freedom.free_motions(scan_lines.bridge(sifted, surface), options.min_grip)
+  free_motions = freedom.free_motions(scan_lines.bridge(sifted, surface, lines), options.min_grip)
   Alignment {
     pose: refined.best.pose,
     pairs: refined.best.pairs,

@@ -9,7 +9,9 @@ import ./surface { Patch, Surface }
 const sample_size = 1000
 
 // A point of the source as it has been moved, its partner, and the target's surface near it.
-pub data Contact { point: Point, partner: Point, patch: Patch }
+// It has a `height` above that surface if only the target's scan lines keep it far from its
+// partner.
+pub data Contact { point: Point, partner: Point, patch: Patch, height: F64? = none }
 
 // Returns the contacts of the kept pairs, or of a fixed random sample of them if there are many.
 pub fn sample(source: [Point], target: Surface, pairing: Pairing) -> List<Contact> {
@@ -26,12 +28,11 @@ pub fn on_target(contacts: [Contact], target: Surface) -> List<Contact> {
   // The closest fifth always stay, since a noisy source may be all around a fine target.
   claim 5 * result.size >= contacts.size
 
-  closest_first = contacts.sorted_by(contact => contact.gap())
+  closest_first = contacts.sorted_by(contact => contact.height else contact.distance())
   fifth = (contacts.size + 4) / 5
   closest_first[..fifth] + parallel.filter(closest_first[fifth..], contact => {
-    target.smallest_patch(contact.partner)
-      .any(point => contact.gap() <= 0.5 * (point - contact.partner).length())
+    contact.height is not none or contact.distance() <= target.reach_at(contact.partner)
   })
 }
 
-fn Contact.gap(self) -> F64 { (@point - @partner).length() }
+pub fn Contact.distance(self) -> F64 { (@point - @partner).length() }

@@ -4,12 +4,15 @@
 // along the scan, and either would hold a pose that nothing holds. So a line that's in a row of
 // three is given the sheet that goes through all of them. Two aren't enough, since the two sides of
 // a lone ring also run side by side.
+part gaps
+
 import parallel
 import random
 import ./contacts { Contact }
 import ./kd_tree { Tree }
 import ./pose { Point }
 import ./rigid_fit { centroid }
+import ./strays { fair_tilt_error }
 import ./surface { Frame, Patch, Surface, axes_around, line_ratio, sheet_at, trusted_tilt_error }
 
 // Lines run side by side if their directions differ by at most this much.
@@ -41,21 +44,27 @@ const thinning = 64
 
 // A short, straight piece of a line. `spread` is the variance of its points along it.
 type Stroke { points: List<Point>, center: Point, direction: Point, spread: F64 }
-type Strokes { all: List<Stroke>, centers: Tree }
+pub type Strokes { all: List<Stroke>, centers: Tree }
 
 // Three strokes side by side. `across` has a length of 1, and goes from the first to the last.
 type Row { points: List<Point>, across: Point, width: F64, unevenness: F64 }
 
-// Gives each contact that's on a scan line the patch of the surface that was scanned.
-pub fn bridge(take contacts: List<Contact>, target: Surface) -> List<Contact> {
-  on_lines = parallel
+// Returns a sample of the target's lines, or none if hardly any of the contacts are on one.
+pub fn find(contacts: [Contact], target: Surface) -> Strokes? {
+  // An even scan is spared the search. A percent of the contacts is too few to lift a warning.
+  if count_on_lines(contacts, target) * 100 < contacts.size { none } else { sample_strokes(target) }
+}
+
+fn count_on_lines(contacts: [Contact], target: Surface) -> Size {
+  parallel
     .map(contacts, contact => stroke_at(target, contact.partner))
     .count(stroke => stroke is not none)
+}
 
-  // An even scan is spared the search. A percent of the contacts is too few to lift a warning.
-  if on_lines * 100 < contacts.size { return contacts }
-
-  strokes = sample_strokes(target) else return contacts
+// Gives each contact that's on a scan line the patch of the surface that was scanned.
+pub fn bridge(take contacts: List<Contact>, target: Surface, lines: Strokes?) -> List<Contact> {
+  strokes = lines else return contacts
+  on_lines = count_on_lines(contacts, target)
   sheets = parallel.map(contacts, contact => scanned_sheet(contact, target, strokes))
 
   // A winding wire makes a row here and there by chance, but scan lines do all along.
@@ -85,9 +94,12 @@ fn scanned_sheet(contact: Contact, target: Surface, strokes: Strokes) -> Patch? 
   if (contact.partner - own.center).dot(row.across).abs() > row.width / 4.0 { return none }
 
   if spreads_past(contact.patch, own, target) { return contact.patch }
+  row.sheet(own, contact.point)
+}
 
-  frame = Frame { x: row.across, y: own.direction, z: row.across.cross(own.direction) }
-  sheet_at(contact.point, row.points, frame, own.spread)
+fn Row.sheet(self, own: Stroke, point: Point) -> Patch? {
+  frame = Frame { x: @across, y: own.direction, z: @across.cross(own.direction) }
+  sheet_at(point, @points, frame, own.spread)
 }
 
 // Whether a trusted sheet has more of the cloud on both sides of the stroke. The stroke is then a

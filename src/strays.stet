@@ -10,7 +10,7 @@ import ./rigid_fit { centroid }
 import ./surface { Frame, Patch, Surface, axes_around, patch_size, sheet_at }
 
 // A patch with more error than this, in radians, may not be of a surface at all.
-const fair_tilt_error = 0.1
+pub const fair_tilt_error = 0.1
 
 // A face is half of a patch or more, and within this share of the patch's radius from a plane.
 // Scattered points don't meet that by chance, and nor does the middle of a noisy sheet.

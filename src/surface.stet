@@ -101,6 +101,12 @@ pub fn Surface.smallest_patch(self, point: Point) -> List<Point> {
   @spots().nearest_points(point, patch_size)
 }
 
+// Returns how far the surface is taken to reach from one of its points, which is a few spacings.
+pub fn Surface.reach_at(self, point: Point) -> F64 {
+  farthest = @smallest_patch(point).last() else panic("a patch has a point")
+  0.5 * (farthest - point).length()
+}
+
 // Returns the points of the patch that's been widened so many times, nearest first.
 pub fn Surface.points_near(self, point: Point, widenings: Size) -> List<Point>? {
   if widenings == 0 { return @smallest_patch(point) }

@@ -4,7 +4,7 @@ import random { Rng }
 import vectors { vec3 }
 import ./cross_sections { end_wall, expect_only_slide, is_slide_along_x, sections }
 import ./forms { Form, Pattern }
-import ./shapes { hills, is_parallel, moved, random_point, random_pose }
+import ./shapes { hills, in_cube, is_parallel, moved, random_point, random_pose, scan }
 
 const no_search = Options { max_iterations: 0 }
 
@@ -34,6 +34,48 @@ test "a corridor can't turn, although only one of the sections coincides" {
 
 test "a corridor can slide although the source's sections go on past the target's" {
   expect_only_slide(each(sections(20, 0.5), sections(38, 0.25, 0.125)), sections(15, 0.5))
+}
+
+// Returns a line of 1,000 points.
+fn fine_line(from: Point, to: Point) -> List<Point> {
+  List.filled_by(1000, i => from.mix(to, F64(i) / 1000.0))
+}
+
+// A floor and a wall are scanned in lines at these x, and the wall's go from z = 1 to 2 at y = 3.
+// Returns whether the wall holds a source that has the floor, and a small square at this place.
+fn wall_holds(square: Point) -> Bool {
+  var rng = random.new(1)
+  target = [0.0, 0.25, 0.5, 1.5, 1.75, 2.0].flat_map(x => {
+    fine_line(vec3(x, 0.0, 0.0), vec3(x, 2.0, 0.0))
+      + fine_line(vec3(x, 3.0, 1.0), vec3(x, 3.0, 2.0))
+  })
+
+  source = scan(edit rng, 300, 0.0, (u, v) => vec3(1.0 + u, 1.0 + v, 0.0))
+    + scan(edit rng, 100, 0.0, (u, v) => square + vec3(u, 0.0, v) * 0.05)
+  free = icp.align(source, target, Pose {}, 1.0, no_search).free_motions
+  free.count(motion => motion is :slide(_)) == 1
+}
+
+test "a point holds in a narrow or a wide gap" {
+  expect wall_holds(vec3(each(0.125, 0.7, 1.0, 1.875), 3.0, 1.5))
+}
+
+test "a point holds nothing past the last line, past the lines' ends, or well off their surface" {
+  expect not wall_holds(vec3(each(-0.1, 2.1), 3.0, 1.5))
+  expect not wall_holds(vec3(0.125, 3.0, each(0.85, 2.15)))
+  expect not wall_holds(vec3(0.125, each(2.95, 3.05), 1.5))
+}
+
+test "points in the gaps hold although most are paired with strays" {
+  var rng = random.new(1)
+  corridor = sections(5, 1.1)
+  strays = List.filled_by(corridor.size / 20, _ => {
+    vec3(2.2, 0.0, 1.4) + in_cube(edit rng) * vec3(2.2, 1.2, 1.4)
+  })
+
+  source = rng.sample(sections(4, 1.1, 0.55), 300)
+  free = icp.align(source, corridor + strays, Pose {}, 1.0, no_search).free_motions
+  expect free is [slide] and is_slide_along_x(slide)
 }
 
 // Each run aligns thousands of points.
