@@ -119,6 +119,10 @@ test "an end wall holds a corridor that's scanned in sections" {
   expect_held(sections(20, 0.5) + end_wall())
 }
 
+test "an end wall holds a long corridor, although its sections are flat layers as terraces are" {
+  expect_held(sections(40, 1.0) + end_wall())
+}
+
 test "hills that are scanned in lines are held" {
   expect_held(
     List.filled_by(21 * 1001, i => hills(0.1 * F64(i / 1001) - 1.0, 0.002 * F64(i % 1001) - 1.0))
