@@ -122,6 +122,16 @@ test "wherever its sections fall, a corridor only slides, or is held by its end 
   }
 }
 
+test "an end wall holds a corridor, however many sections it has and however far apart" (
+  seed: FewSeeds,
+) {
+  var rng = random.new(seed)
+  (count, gap) = (3 + rng.below(80), 0.2 + 0.95 * rng.float())
+  (corridor, wall) = (sections(count, gap, 0.0, 1 + rng.below(4)), end_wall(2 + 2 * rng.below(2)))
+  (source, place) = (rng.sample(corridor, 200) + rng.sample(wall, 100), random_pose(edit rng))
+  expect icp.align(source, moved(corridor + wall, place), place, 1.0).free_motions.is_empty()
+}
+
 test "wherever its lines fall, a surface has just the free motions of its symmetry" (
   seed: FewSeeds,
   pattern: Pattern,
