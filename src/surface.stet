@@ -87,13 +87,26 @@ pub fn Surface.spots(self) -> read Tree { @merged else @tree }
 // Returns the smallest patch that can be trusted, or else the one with the least error.
 pub fn Surface.patch_at(self, point: Point) -> Patch {
   var best = fit_near(@spots(), point, @step)
+  is_terrace = best.shape is :sheet(normal) and @is_along_step(normal)
   for sample in @samples {
     if best.doubt() <= trusted_tilt_error { break }
     wider = fit_near(sample, point, @step)
+
+    // A corridor's sections are flat layers too, so its end wall is doubted as a terrace. From far
+    // enough the whole corridor looks like a wire, which says nothing of that wall.
+    if is_terrace and wider.shape is :curve(first, second) and @is_along_step(first.cross(second)) {
+      continue
+    }
+
     if wider.doubt() < best.doubt() { best = wider }
   }
 
   best
+}
+
+// Whether a direction is within 45 degrees of the step. With no step, none is.
+fn Surface.is_along_step(self, direction: Point) -> Bool {
+  direction.dot(@step).abs() > direction.cross(@step).length()
 }
 
 // Returns the points of the smallest patch, nearest first.
