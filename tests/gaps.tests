@@ -78,6 +78,28 @@ test "points in the gaps hold although most are paired with strays" {
   expect free is [slide] and is_slide_along_x(slide)
 }
 
+test "an end wall holds a corridor, although the search pulls the sections together" {
+  source = end_wall() + sections(19, 0.5, 0.2)
+  expect icp.align(source, end_wall() + sections(20, 0.5), Pose {}, 1.0).warning() is none
+}
+
+fn floor_in_lines(count: Size, first: F64) -> List<Point> {
+  List
+    .filled_by(count, i => first + 0.25 * F64(i))
+    .flat_map(x => fine_line(vec3(x, 0.0, 0.0), vec3(x, 2.0, 0.0)))
+}
+
+fn poles() -> List<Point> {
+  [vec3(0.6, 0.7, 0.0), vec3(1.4, 1.5, 0.0)].flat_map(foot => {
+    fine_line(foot, foot + vec3(0.0, 0.0, 2.0))
+  })
+}
+
+test "two poles hold a floor, although the search pulls its lines together" {
+  (source, target) = (floor_in_lines(8, 0.1) + poles(), floor_in_lines(9, 0.0) + poles())
+  expect icp.align(source, target, Pose {}, 1.0).warning() is none
+}
+
 // Each run aligns thousands of points.
 type FewSeeds = Int where 0 <= it < 40
 
