@@ -2,7 +2,7 @@
 import icp { Options, Point, Pose }
 import random { Rng }
 import vectors { vec3 }
-import ./cross_sections { end_wall, expect_only_slide, is_slide_along_x, sections }
+import ./cross_sections { end_wall, expect_only_slide, is_slide_along_x, line_between, sections }
 import ./forms { Form, Pattern }
 import ./shapes { hills, in_cube, is_parallel, moved, random_point, random_pose, scan }
 
@@ -142,6 +142,32 @@ test "wherever its sections fall, a corridor only slides, or is held by its end 
     expect free is [:slide(slide)]
       and is_parallel(slide.direction, place.rotation.apply(vec3(1.0, 0.0, 0.0)), 0.05)
   }
+}
+
+type Stop = even_wall | wall_in_lines | posts
+
+// Returns something that keeps a corridor from sliding, at x = -0.5.
+fn Stop.points(self) -> List<Point> {
+  match self {
+    :even_wall => end_wall(4)
+    :wall_in_lines => List
+      .filled_by(15, i => 0.2 * F64(i))
+      .flat_map(z => { line_between(vec3(-0.5, -1.2, z), vec3(-0.5, 1.2, z)) })
+    :posts => [-0.4, 0.4].flat_map(y => fine_line(vec3(-0.5, y, 0.0), vec3(-0.5, y, 2.8)))
+  }
+}
+
+test "wherever the search pulls its sections, a corridor is held if both scans have a stop" (
+  seed: FewSeeds,
+  stop: Stop,
+) {
+  var rng = random.new(seed)
+  (count, gap, has_stop) = (4 + rng.below(8), 0.3 + 0.5 * rng.float(), rng.chance(0.7))
+  var source = rng.sample(sections(count - 1, gap, gap * rng.float()), 300)
+  if has_stop { source += rng.sample(stop.points(), 100) }
+  place = random_pose(edit rng)
+  target = moved(sections(count, gap) + stop.points(), place)
+  expect icp.align(source, target, place, 1.0).free_motions.size == if has_stop { 0 } else { 1 }
 }
 
 test "an end wall holds a corridor, however many sections it has and however far apart" (
