@@ -41,10 +41,12 @@
 - Free motions are judged from the target's surface at up to 1,000 of the kept pairs. A feature that
   holds only a percent or so of them doesn't lift the warning.
 - A kept point that's more than a few of the target's spacings from its partner holds nothing,
-  unless it's in a gap between scan lines, or among the fifth of those pairs that are closest to the
-  surface.
-- A point is in a gap if it has a line on each side, of which the nearer is in a row, and it's within
-  an eighth of a gap or a few spacings from the plane through both.
+  unless it's in a gap between scan lines, was lifted by their pull, or is among the fifth of those
+  pairs that are closest to the surface.
+- A point is in a gap if it has a line on each side, of which the nearer is in a row, and it's
+  within an eighth of a gap or a few spacings from the plane through both.
+- A point counts as lifted if it's over a face or a wire, about as far inside its edges as it's
+  high, and no higher than the target's usual gap goes in that direction.
 - Tight groups of points count as one spot each, if the target has 200 or more of them, of up to
   1,000 points. So do that many small objects that stand well apart, and their own shapes hold
   nothing.

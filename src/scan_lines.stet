@@ -6,13 +6,14 @@
 // a lone ring also run side by side.
 part gaps
 
+import math
 import parallel
 import random
 import ./contacts { Contact }
 import ./kd_tree { Tree }
 import ./pose { Point }
 import ./rigid_fit { centroid }
-import ./strays { fair_tilt_error }
+import ./strays { fair_tilt_error, surface_patch }
 import ./surface { Frame, Patch, Surface, axes_around, line_ratio, sheet_at, trusted_tilt_error }
 
 // Lines run side by side if their directions differ by at most this much.
@@ -47,7 +48,8 @@ type Stroke { points: List<Point>, center: Point, direction: Point, spread: F64 
 pub type Strokes { all: List<Stroke>, centers: Tree }
 
 // Three strokes side by side. `across` has a length of 1, and goes from the first to the last.
-type Row { points: List<Point>, across: Point, width: F64, unevenness: F64 }
+// `neighbor` is the one that's nearest to the stroke whose row this is.
+type Row { points: List<Point>, neighbor: Stroke, across: Point, width: F64, unevenness: F64 }
 
 // Returns a sample of the target's lines, or none if hardly any of the contacts are on one.
 pub fn find(contacts: [Contact], target: Surface) -> Strokes? {
@@ -211,6 +213,7 @@ fn row_of(own: Stroke, first: Stroke, second: Stroke) -> Row? {
 
   Row {
     points: own.points + first.points + second.points,
+    neighbor: first,
     across: try span.normalize(),
     width: span.length(),
     unevenness: (gap - next_gap).length() / span.length(),

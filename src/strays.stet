@@ -55,7 +55,7 @@ pub fn sift(take contacts: List<Contact>, target: Surface) -> List<Contact> {
 }
 
 // Returns none if the contact doesn't seem to be on a sheet or a curve.
-fn surface_patch(contact: Contact, target: Surface) -> Patch? {
+pub fn surface_patch(contact: Contact, target: Surface) -> Patch? {
   points = target.smallest_patch(contact.partner)
   if is_alone(points) { return none }
 

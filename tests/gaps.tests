@@ -100,6 +100,19 @@ test "two poles hold a floor, although the search pulls its lines together" {
   expect icp.align(source, target, Pose {}, 1.0).warning() is none
 }
 
+test "a wall holds nothing if it's farther from the target's than the lines could have pulled it" {
+  lift = each(0.45, 0.55)
+  source = end_wall(4).map(point => point - vec3(lift, 0.0, 0.0)) + sections(6, 0.5)
+  free = icp.align(source, end_wall(4) + sections(6, 0.5), Pose {}, 1.0, no_search).free_motions
+  expect free.size == if lift < 0.5 { 0 } else { 1 }
+}
+
+test "a section that's just short of the target's end wall wasn't lifted off it" {
+  target = each(Stop.all).points() + sections(6, 0.5)
+  free = icp.align(sections(6, 0.5, -0.3), target, Pose {}, 1.0, no_search).free_motions
+  expect free is [slide] and is_slide_along_x(slide)
+}
+
 // Each run aligns thousands of points.
 type FewSeeds = Int where 0 <= it < 40
 
@@ -144,7 +157,7 @@ test "wherever its sections fall, a corridor only slides, or is held by its end 
   }
 }
 
-type Stop = even_wall | wall_in_lines | posts
+type Stop = even_wall | wall_in_lines | brace
 
 // Returns something that keeps a corridor from sliding, at x = -0.5.
 fn Stop.points(self) -> List<Point> {
@@ -153,7 +166,7 @@ fn Stop.points(self) -> List<Point> {
     :wall_in_lines => List
       .filled_by(15, i => 0.2 * F64(i))
       .flat_map(z => { line_between(vec3(-0.5, -1.2, z), vec3(-0.5, 1.2, z)) })
-    :posts => [-0.4, 0.4].flat_map(y => fine_line(vec3(-0.5, y, 0.0), vec3(-0.5, y, 2.8)))
+    :brace => fine_line(vec3(-0.5, -1.2, 0.0), vec3(-0.5, 1.2, 2.8))
   }
 }
 
