@@ -6,6 +6,7 @@ import ./src/contacts
 import ./src/freedom
 import ./src/kd_tree { Tree }
 import ./src/pairing { pair_up }
+import ./src/piles
 import ./src/pose
 import ./src/refining
 import ./src/scan_lines
@@ -123,6 +124,11 @@ pub fn align(
 
   claim if succeeds {
     pairing.are_trimmed(result.pairs, result.error, source, target, result.pose)
+  }
+
+  // No one point of the source can pin the pose without a warning.
+  claim if succeeds and result.warning() is none {
+    every point in source { not piles.is_large_pile(point, source, result.pairs) }
   }
 
   // With no rounds, the start is only measured.
