@@ -7,9 +7,6 @@
 - **Does thin foliage hold a pose?** Its points are those of dust, so beside a surface it holds
   nothing unless it's clearly denser than that surface. Ground with only thin foliage on it gets a
   warning that it can slide.
-- **Should a point that's repeated many times count once in the pairs?** It counts every time. So if
-  a sixth of each cloud is the placeholder (0, 0, 0), the pose can stay near the start with no
-  warning. Dropping repeats would change the number of pairs, so the caller has to leave them out.
 - **Should a target that's too poor to judge get a warning of its own?** It gets none. So a ball of
   40 points, a floor in two scan lines, or one whose noise is a fifteenth of its width can come back
   as certain. Warning of them all would warn of real landmarks, wires and solid lumps too.
@@ -29,11 +26,14 @@
    rounded depths or too high an overlap.
 7. A shape that fixes the pose gets no warning merely for being scanned in lines, whether or not the
    two scans' lines coincide, within those same limits.
+8. I get no warning only if there's no free motion, the search converged, and no one point of my
+   source has 20 or more of the kept pairs and over a twentieth of them.
 
 ## Other rules that a user would notice
 - The number of pairs is the overlap's share of the source, rounded to the nearest whole number,
   with a half going up. The product is an F64, so 0.7 of 45 falls just short of 31.5, and gives 31.
 - Several points of the source may be paired with the same point of the target.
+- A point that the source repeats counts every time in the pairs.
 - Of pairs that are equally close, those that come first in the source are kept.
 - The same input always gives the same answer, on any number of cores.
 - With `max_iterations` of 0, the start comes back unchanged, with its pairs and free motions, and

@@ -45,7 +45,8 @@ demo/main.stet aligns noisy scans that partly overlap, and shows a warning. Buil
   it's far too low, the search is slow and may not converge. At one and a half times the truth, a
   free motion is now and then lost too.
 - **Leave out placeholders,** such as the (0, 0, 0) that some scanners give for a missed ray. Those
-  of the two clouds pair up, and many of them can pin the pose near the start, with no warning.
+  of the two clouds pair up, and many of them can pin the pose near the start. The warning tells
+  you of that if they make a pile (see below).
 
 | The result has | Which is |
 |-|-|
@@ -54,7 +55,8 @@ demo/main.stet aligns noisy scans that partly overlap, and shows a warning. Buil
 | `error` | The root mean square distance of those pairs. `trimmed_error` gives it for any other pose. |
 | `free_motions` | Each `:slide` or `:turn` that the kept pairs can't determine. A plane has three, a sphere three, a cylinder two and a cone one. |
 | `is_converged` | False if the error was still falling when the rounds ran out. |
-| `warning()` | The last two in words, or none if there's nothing to warn of. Check it before you use the pose. |
+| `pile` | A `point` of the source that many of the kept pairs have, and its `size` in pairs. It's none if there's no such point. |
+| `warning()` | The last three in words, or none if there's nothing to warn of. Check it before you use the pose. |
 
 | Option | Default | What it sets |
 |-|-|-|
@@ -130,6 +132,16 @@ A free motion can still be lost if the frames' noise is over about a tenth of th
 that they run together. With rays 1 degree apart, 5 mm of noise lost no motion in up to 100 frames.
 With 2 cm and ten frames or more, a third of the scans lost one. Pass a single frame of such a scan.
 
+## Placeholders
+Points alone can't say what is a placeholder, so the warning goes by one rule. A *pile* is a set of
+kept pairs whose source points have exactly the same coordinates, with -0 equal to 0. **If the
+largest pile has at least 20 pairs, and more than a twentieth of all the kept pairs, it's given as
+`pile`,** with its point in the source's coordinates. Of equally large piles, that's the one whose
+point comes first in the source. Pairs that were dropped don't count.
+
+A pile isn't refused, and changes neither the pose, the pairs, the error nor the free motions. So
+leave the point out and align again. Placeholders that differ slightly aren't caught.
+
 ## Rounded depths
 A depth camera rounds its depths, and so sees a slope as terraces. **If the target lies in three or
 more perfectly flat layers, their steps count as noise,** and the terraces hold nothing.
@@ -158,8 +170,10 @@ These hold for every call that returns, with floating-point rounding taken into 
 - Each kept point is paired with a nearest point of the target, and no dropped point is closer to
   the target than a kept one.
 - With `max_iterations` of 0, the pose is the start, and doesn't count as converged.
-- `align` refuses just the input that's listed above (a start's shift counts as a coordinate), and
-  `warning()` is none only if there's no free motion and the search converged.
+- `align` refuses just the input that's listed above (a start's shift counts as a coordinate).
+- `pile` is given just if the rule for placeholders says so, with the right point and size.
+- `warning()` is none just if there's no free motion, the search converged, and no one point of the
+  source makes a pile of that size.
 
 ## What's only tested
 - That the search finds the right pose, and when it counts as converged. Returning the start would
@@ -171,7 +185,8 @@ These hold for every call that returns, with floating-point rounding taken into 
   depths or too high an overlap. Every limit and rate above was measured on made-up scans.
 - That a rotation is the one that was asked for, and that `then` and `inverse` combine poses
   correctly. The proofs only say that the result is a proper rotation.
-- Which `Problem` a refusal gives, and that a tie at the cutoff goes to the earlier point.
+- The warning's words, which `Problem` a refusal gives, and that a tie at the cutoff goes to the
+  earlier point.
 - That the answer is the same on any number of cores. test/any_cores.stet compares all of the
   machine's with three, two and one.
 - That every call returns, and that its numbers are finite, from coordinates of 1e-320 to 1e98.

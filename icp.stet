@@ -20,6 +20,7 @@ pub type Rotation = pose.Rotation
 pub type NotARotation = pose.NotARotation
 pub type Pose = pose.Pose
 pub type Pair = pairing.Pair
+pub type Pile = piles.Pile
 pub type FreeMotion = freedom.FreeMotion
 pub type Slide = freedom.Slide
 pub type Turn = freedom.Turn
@@ -47,17 +48,22 @@ pub data Alignment {
   // The motions that the kept pairs can't determine. Along these, the pose is only a guess.
   free_motions: List<FreeMotion>,
   is_converged: Bool,
+  // The source point that the most pairs have, if that's 20 or more and over a twentieth of them.
+  // It may be a placeholder for a missed ray, and have pinned the pose.
+  pile: Pile? = none,
 }
 
 // Says in words why the pose shouldn't be taken as it is, or returns none if there's no such
 // reason.
 pub fn Alignment.warning(self) -> Text? {
-  claim (result is none) == (@free_motions.is_empty() and @is_converged)
+  claim (result is none) == (@free_motions.is_empty() and @is_converged and @pile is none)
 
   var reasons = @free_motions.map(motion => "it can {motion}")
   if not @is_converged {
     reasons.push("it was still moving after max_iterations rounds")
   }
+
+  if @pile is some(pile) { reasons.push("{pile}") }
 
   if reasons.is_empty() { none } else { "the pose isn't certain: {reasons.join("; ")}" }
 }
@@ -126,6 +132,8 @@ pub fn align(
     pairing.are_trimmed(result.pairs, result.error, source, target, result.pose)
   }
 
+  claim if succeeds { piles.is_largest(result.pile, source, result.pairs) }
+
   // No one point of the source can pin the pose without a warning.
   claim if succeeds and result.warning() is none {
     every point in source { not piles.is_large_pile(point, source, result.pairs) }
@@ -162,6 +170,7 @@ pub fn align(
     error: refined.best.error,
     free_motions,
     is_converged: refined.is_converged,
+    pile: piles.largest(source, refined.best.pairs),
   }
 }
 

@@ -1,10 +1,89 @@
 // A pile is a set of kept pairs whose source points have exactly the same coordinates. Many
 // scanners give (0, 0, 0) for a missed ray, and enough of those can pin the pose.
 import ./pairing { Pair }
-import ./pose { Point }
+import ./pose { Point, PointKey, key_of, keys_match }
+
+// A pile counts if it has at least this many pairs, and over one in this many of them all.
+const min_size = 20
+const share = 20
+
+// `point` is in the source's coordinates, and `size` is how many of the kept pairs have it.
+pub data Pile { point: Point, size: Size }
+
+Pile is Shown {
+  fn text(self) -> Text {
+    // Adding 0 turns -0 into 0.
+    Point { x, y, z } = @point + Point.zero()
+    "{@size} of the pairs have the same source point, ({x}, {y}, {z}), which may be a placeholder"
+  }
+}
+
+// Returns the largest pile, if it's large enough. Of several, it's the first in the source.
+pub fn largest(source: [Point], pairs: [Pair]) -> Pile? {
+  proved require every pair in pairs { pair.source < source.size }
+  proved require every point in source { point == point }
+  claim is_largest(result, source, pairs)
+
+  sizes = sizes_of(source, pairs)
+  size = sizes.values().max() else return none
+  if size < min_size or size * share <= pairs.size { return none }
+
+  point = source.first_where(point => sizes.get(key_of(point)) == size)
+    else panic("a pile's point is in the source")
+  Pile { point, size }
+}
+
+// Returns how many pairs each point has, by its key.
+fn sizes_of(source: [Point], pairs: [Pair]) -> Map<PointKey, Int> {
+  proved require every pair in pairs { pair.source < source.size }
+  proved require every point in source { point == point }
+  claim every point in source {
+    (result.get(key_of(point)) else 0) == pairs_at(point, source, pairs)
+  }
+
+  claim every key, _ in result {
+    any point in source { key_of(point) == key }
+  }
+
+  var sizes = Map<PointKey, Int>()
+  for at, pair in pairs {
+    invariant every point in source {
+      (sizes.get(key_of(point)) else 0) == pairs_at(point, source, pairs[..at])
+    }
+
+    invariant every key, _ in sizes {
+      any point in source { key_of(point) == key }
+    }
+
+    prove every point in source {
+      (key_of(point) == key_of(source[pair.source])) == (point == source[pair.source])
+    } by {
+      keys_match(point, source[pair.source])
+    }
+
+    sizes.increment(key_of(source[pair.source]))
+  }
+
+  sizes
+}
+
+// What the package promises of the pile that it returns with some pairs.
+pub spec fn is_largest(found: Pile?, source: [Point], pairs: [Pair]) -> Bool {
+  if found is some(pile) {
+    is_large_pile(pile.point, source, pairs)
+      and pile.size == pairs_at(pile.point, source, pairs)
+      and (every point in source { pairs_at(point, source, pairs) <= pile.size })
+      and any first in 0..source.size {
+        identical(source[first], pile.point)
+          and every earlier in 0..first { pairs_at(source[earlier], source, pairs) < pile.size }
+      }
+  } else {
+    every point in source { not is_large_pile(point, source, pairs) }
+  }
+}
 
 // Floats are compared by value here, so -0 equals 0.
-pub spec fn pairs_at(point: Point, source: [Point], pairs: [Pair]) -> Int {
+spec fn pairs_at(point: Point, source: [Point], pairs: [Pair]) -> Int {
   pairs.count(pair => pair.source < source.size and source[pair.source] == point)
 }
 

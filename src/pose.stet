@@ -4,6 +4,28 @@ import extra/space { Mat3, Quat }
 
 pub type Point = Vec3<F64>
 
+// Two points have the same key just if their coordinates are equal.
+pub type PointKey = (u64, u64, u64)
+
+pub fn key_of(point: Point) -> PointKey {
+  // Adding 0 turns -0 into 0.
+  Point { x, y, z } = point + Point.zero()
+  (x.bits(), y.bits(), z.bits())
+}
+
+pub proof fn keys_match(a: Point, b: Point) {
+  require a == a
+  claim (key_of(a) == key_of(b)) == (a == b)
+
+  bits_match(a.x, b.x)
+  bits_match(a.y, b.y)
+  bits_match(a.z, b.z)
+}
+
+proof fn bits_match(a: F64, b: F64) {
+  claim if not a.is_nan() { ((a + 0.0).bits() == (b + 0.0).bits()) == (a == b) }
+}
+
 // The numbers that were given don't describe a rotation.
 pub data NotARotation {}
 

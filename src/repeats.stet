@@ -6,7 +6,7 @@
 import parallel
 import random
 import ./kd_tree { Tree }
-import ./pose { Point }
+import ./pose { Point, PointKey, key_of }
 
 // A point is in a group if all other points are over this many times as far from it as the group's.
 const gap_ratio = 2.5
@@ -30,11 +30,9 @@ pub fn without_repeats(cloud: Tree) -> Tree? {
 }
 
 fn distinct(points: [Point]) -> List<Point> {
-  var seen = Set<[u64; 3]>(), kept = List<Point>()
+  var seen = Set<PointKey>(), kept = List<Point>()
   for point in points {
-    // Adding 0 turns -0 into 0.
-    Point { x, y, z } = point + Point.zero()
-    if seen.add([x.bits(), y.bits(), z.bits()]) { kept.push(point) }
+    if seen.add(key_of(point)) { kept.push(point) }
   }
 
   kept
