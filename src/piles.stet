@@ -7,6 +7,9 @@ import ./pose { Point, PointKey, key_of, keys_match }
 const min_size = 20
 const share = 20
 
+// This is a prime, so that round coordinates don't all fall in one bin.
+const bins = 1021
+
 // `point` is in the source's coordinates, and `size` is how many of the kept pairs have it.
 pub data Pile { point: Point, size: Size }
 
@@ -24,13 +27,48 @@ pub fn largest(source: [Point], pairs: [Pair]) -> Pile? {
   proved require every point in source { point == point }
   claim is_largest(result, source, pairs)
 
+  // Most sources have no pile, and a few bins show that far faster than a count for each point.
+  if not bin_sizes(source, pairs).any(size => is_enough(size, pairs)) { return none }
+
   sizes = sizes_of(source, pairs)
   size = sizes.values().max() else return none
-  if size < min_size or size * share <= pairs.size { return none }
+  if not is_enough(size, pairs) { return none }
 
   point = source.first_where(point => sizes.get(key_of(point)) == size)
     else panic("a pile's point is in the source")
   Pile { point, size }
+}
+
+fn is_enough(size: Int, pairs: [Pair]) -> Bool { size >= min_size and size * share > pairs.size }
+
+fn bin_of(key: PointKey) -> Size { Size((key.0 ^ (key.1 >> 1) ^ (key.2 >> 2)) % bins) }
+
+// Returns how many pairs each bin has. All of a pile is in one bin.
+fn bin_sizes(source: [Point], pairs: [Pair]) -> List<Int> {
+  proved require every pair in pairs { pair.source < source.size }
+  proved require every point in source { point == point }
+  claim result.size == bins
+  claim every point in source {
+    pairs_at(point, source, pairs) <= result[bin_of(key_of(point))]
+  }
+
+  var sizes = List.filled(bins, 0)
+  for at, pair in pairs {
+    invariant sizes.size == bins
+    invariant every point in source {
+      pairs_at(point, source, pairs[..at]) <= sizes[bin_of(key_of(point))]
+    }
+
+    prove every point in source {
+      if point == source[pair.source] { key_of(point) == key_of(source[pair.source]) }
+    } by {
+      keys_match(point, source[pair.source])
+    }
+
+    sizes[bin_of(key_of(source[pair.source]))] += 1
+  }
+
+  sizes
 }
 
 // Returns how many pairs each point has, by its key.
