@@ -1,19 +1,5 @@
 # Notes
 
-## Open questions about the spec
-- **Is a coil a lone wire?** Its points are those of a pipe that's scanned in a spiral, so from
-  three turns on it's taken as one, and can slide and turn. Any other wire that winds into a row of
-  three for much of its length is taken as a surface too.
-- **Does thin foliage hold a pose?** Its points are those of dust, so beside a surface it holds
-  nothing unless it's clearly denser than that surface. Ground with only thin foliage on it gets a
-  warning that it can slide.
-- **Should a target that's too poor to judge get a warning of its own?** It gets none. So a ball of
-  40 points, a floor in two scan lines, or one whose noise is a fifteenth of its width can come back
-  as certain. Warning of them all would warn of real landmarks, wires and solid lumps too.
-- **Is a pole in front of a wall part of the wall's row?** If the wall is scanned in lines that run
-  the same way, it can be, since a row may bend by 50 degrees. The pole then holds less, and there
-  may be a needless turn.
-
 ## Rules that must always hold
 1. My cloud is only ever turned and shifted. It's never mirrored, stretched or shrunk.
 2. The pose that I get back never has a larger trimmed error than the one I started with.

@@ -77,7 +77,9 @@ other line is a wire, which holds in every direction but along itself. Lines run
 their directions are within 30 degrees, and a row may bend by up to 50 degrees at a line.
 
 Where it's in doubt, that warns. Three real wires in a row, or three turns of a coil, count as a
-surface too.
+surface too, and so does any wire that winds into a row for much of its length. A pole in front of a
+wall whose lines run the same way may be taken for part of the wall's row. It then holds less, and
+there may be a needless motion.
 
 A free motion can still be lost if the lines are:
 - **Too few.** Each wall or other face needs three. So one or two sections of a corridor count as
@@ -109,8 +111,8 @@ the height, and the warning says so.
 ## Strays, noise and sparse scans
 Trimming doesn't drop every stray, such as dust or rain, since it may be near one of the other
 cloud's. So **scattered points hold nothing, unless they're clearly denser than the surface,** as a
-bush is. If under a fifth of the kept points are on a surface, the cloud is taken for a solid lump,
-and all of it holds.
+bush is. Thin foliage isn't, so ground with only that on it can slide. If under a fifth of the kept
+points are on a surface, the cloud is taken for a solid lump, and all of it holds.
 
 A free motion can still be lost if there are:
 - **Too many strays.** Up to one for every two points of an even scan is safe, apart from about one
@@ -122,6 +124,9 @@ A free motion can still be lost if there are:
   width, and then about one shape in 1,000 loses a motion. Near or past those limits, needless
   motions are much more common than lost ones. A tripod's scan has to be finer where it's noisy: one
   in steps of 4 degrees, with 15 mm of noise, lost a corridor's slide once in eight draws.
+
+A target that's too poor to judge gets no warning of its own. So a ball of 40 points, a floor in two
+scan lines, or one whose noise is a fifteenth of its width can come back as certain.
 
 ## Repeated points
 **A spot counts once, however often the target has it.** So a mesh may list each corner several
