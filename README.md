@@ -117,8 +117,9 @@ points are on a surface, the cloud is taken for a solid lump, and all of it hold
 A free motion can still be lost if there are:
 - **Too many strays.** Up to one for every two points of an even scan is safe, apart from about one
   shape in 300, if the noise is under a two-hundredth of the shape's width. For a scan in lines, the
-  limit is one for every twenty. A corridor of 10 by 2.4 by 2.8 m, with 3,000 points and 5 mm of
-  noise, kept its slide in every draw with up to 3,000 strays.
+  limit is one for every twenty, and there about one shape in 40 loses a motion, mostly if its lines
+  have thousands of points. A corridor of 10 by 2.4 by 2.8 m, with 3,000 points and 5 mm of noise,
+  kept its slide in every draw with up to 3,000 strays.
 - **Strays in a dense clump** that's in both clouds. That counts as something solid.
 - **Too few or noisy points.** The target needs about 200, with noise under a seventieth of its
   width, and then about one shape in 1,000 loses a motion. Near or past those limits, needless
@@ -186,8 +187,9 @@ These hold for every call that returns, with floating-point rounding taken into 
   grids and a tripod's uneven density. It hasn't been tried on a real scanner's data.
 - Which motions are free. That's an estimate, tested on drawn scans of eleven shapes, and of ten of
   them in lines or with strays. It's also tested on drawn corridors, on six sites as a tripod and a
-  spinning scanner see them, at the edges of the limits for lines, and with repeated points, rounded
-  depths or too high an overlap. Every limit and rate above was measured on made-up scans.
+  spinning scanner see them, at the edges of the limits for lines, with lines that don't coincide,
+  and with repeated points, rounded depths or too high an overlap. Every limit and rate above was
+  measured on made-up scans.
 - That a rotation is the one that was asked for, and that `then` and `inverse` combine poses
   correctly. The proofs only say that the result is a proper rotation.
 - The warning's words, which `Problem` a refusal gives, and that a tie at the cutoff goes to the
