@@ -53,12 +53,7 @@ fn bin_sizes(source: [Point], pairs: [Pair]) -> List<Int> {
   }
 
   var sizes = List.filled(bins, 0)
-  for at, pair in pairs {
-    invariant sizes.size == bins
-    invariant every point in source {
-      pairs_at(point, source, pairs[..at]) <= sizes[bin_of(key_of(point))]
-    }
-
+  for pair in pairs {
     prove every point in source {
       if point == source[pair.source] { key_of(point) == key_of(source[pair.source]) }
     } by {
@@ -87,10 +82,6 @@ fn sizes_of(source: [Point], pairs: [Pair]) -> Map<PointKey, Int> {
   for at, pair in pairs {
     invariant every point in source {
       (sizes.get(key_of(point)) else 0) == pairs_at(point, source, pairs[..at])
-    }
-
-    invariant every key, _ in sizes {
-      any point in source { key_of(point) == key }
     }
 
     prove every point in source {

@@ -17,6 +17,7 @@ pub proof fn keys_match(a: Point, b: Point) {
   require a == a
   claim (key_of(a) == key_of(b)) == (a == b)
 
+  // Each coordinate has its own part of the key.
   bits_match(a.x, b.x)
   bits_match(a.y, b.y)
   bits_match(a.z, b.z)
