@@ -100,9 +100,10 @@ or not the two scans' lines coincide. A kept point in the gap between two lines 
 an even scan, and one that's past the last line or the lines' ends holds nothing. A bump that fits
 between two lines isn't seen, and so holds nothing either.
 
-The search pulls the source's lines toward the target's, so **the pose can be off by up to about half
-a gap across the lines, with no warning.** An end wall or a pole that this lifts off its counterpart
-still holds. So does anything else that's less than a gap in front of one.
+The search pulls the source's lines toward the target's, so **the pose can be off by up to about
+half a gap across the lines, with no warning.** An end wall or a pole that this lifts off its
+counterpart still holds. So does anything else that's less than a gap in front of one. A pole that's
+taken for part of a row holds nothing once it's lifted.
 
 A spinning scanner's rings are lines too, with the same limits. So 3 cm of noise can lose a tunnel's
 motion where the rings are 9 cm apart. Rings that hardly reach the floor or the ceiling don't hold
