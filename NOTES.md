@@ -2,8 +2,10 @@
 
 ## Rules that must always hold
 1. My cloud is only ever turned and shifted. It's never mirrored, stretched or shrunk.
-2. The pose that I get back never has a larger trimmed error than the one I started with.
-3. I get exactly as many pairs as I asked for, and none of my points is counted twice.
+2. The overlap that I'm given is that of my pairs. At that overlap, the trimmed error of my pose is
+   exactly the error that I'm given, and is never larger than my start's.
+3. I get exactly as many pairs as I asked for, or a number that my range allows, and none of my
+   points is counted twice.
 4. No pair that was dropped is closer than one that was kept.
 5. Each kept point is paired with its nearest counterpart, and the pairs and the error that I'm
    given are those of the pose that I'm given.
@@ -12,12 +14,20 @@
    rounded depths or too high an overlap.
 7. A shape that fixes the pose gets no warning merely for being scanned in lines, whether or not the
    two scans' lines coincide, within those same limits.
-8. I get no warning only if there's no free motion, the search converged, and no one point of my
-   source has 20 or more of the kept pairs and over a twentieth of them.
+8. I get no warning only if there's no free motion, the search converged, no one point of my source
+   has 20 or more of the kept pairs and over a twentieth of them, and my number of pairs isn't the
+   lowest of several that my range allows.
+9. No number that my range allows scores better than my result, either at the pose that I get or at
+   my start. Of those that tie at my pose, I get the largest.
+10. A range that allows just one number gives the same answer as that single overlap.
 
 ## Other rules that a user would notice
 - The number of pairs is the overlap's share of the source, rounded to the nearest whole number,
   with a half going up. The product is an F64, so 0.7 of 45 falls just short of 31.5, and gives 31.
+- A least that's over the most is refused even if both round to the same number of pairs.
+- Scores tie if they're the same F64, so rounding can part two that would tie on paper.
+- The search goes on lowering an error that's under the precision, and hasn't converged while that
+  error is still falling.
 - Several points of the source may be paired with the same point of the target.
 - A point that the source repeats counts every time in the pairs.
 - Of pairs that are equally close, those that come first in the source are kept.
