@@ -10,6 +10,7 @@ import ./src/piles
 import ./src/pose
 import ./src/refining
 import ./src/scan_lines
+import ./src/scoring { overlap_of, score_of }
 import ./src/strays
 import ./src/surface { Surface }
 
@@ -36,6 +37,9 @@ pub data Options {
   tolerance: F64 = 1e-5,
   // A motion is reported as free if less than this share of it goes across the surface.
   min_grip: F64 = 0.12,
+  // In the score, an error under this counts as this, so that rounding doesn't choose among exact
+  // matches.
+  precision: F64 = 1e-6,
 }
 
 pub data Alignment {
@@ -45,6 +49,10 @@ pub data Alignment {
   pairs: List<Pair>,
   // The root mean square distance of those pairs.
   error: F64,
+  // The share of the source's points that are in those pairs.
+  overlap: F64,
+  // The error, or the precision if that's more, over the overlap to the power 1.5. Lower is better.
+  score: F64,
   // The motions that the kept pairs can't determine. Along these, the pose is only a guess.
   free_motions: List<FreeMotion>,
   is_converged: Bool,
@@ -78,6 +86,7 @@ pub type Problem =
   | no_pairs
   | bad_tolerance
   | bad_min_grip
+  | bad_precision
 
 Problem is Shown {
   fn text(self) -> Text {
@@ -92,6 +101,7 @@ Problem is Shown {
       :no_pairs => "the overlap is too small to keep even one pair"
       :bad_tolerance => "the tolerance has to be from 0 to 1"
       :bad_min_grip => "min_grip has to be from 0.000001 to 1"
+      :bad_precision => "the precision has to be from 0 to 1e100"
     }
   }
 }
@@ -108,7 +118,8 @@ pub fn align(
   claim succeeds
     == (is_usable(source, target, start, overlap)
       and 0.0 <= options.tolerance <= 1.0
-      and 1e-6 <= options.min_grip <= 1.0)
+      and 1e-6 <= options.min_grip <= 1.0
+      and 0.0 <= options.precision <= 1e100)
 
   // The pose is either the start or has a lower error, and the error that's reported is its own.
   claim if succeeds {
@@ -149,6 +160,7 @@ pub fn align(
 
   // Rounding alone can give a motion a grip of about 1e-8.
   if not 1e-6 <= options.min_grip <= 1.0 { fail :bad_min_grip }
+  if not 0.0 <= options.precision <= max_coordinate { fail :bad_precision }
 
   limits = refining.Limits { rounds: options.max_iterations, tolerance: options.tolerance }
   surface = Surface(target)
@@ -164,10 +176,13 @@ pub fn align(
   // The lines are bridged last, since sifting can take a section's own plane for a face.
   sifted = strays.sift(touching, surface)
   free_motions = freedom.free_motions(scan_lines.bridge(sifted, surface, lines), options.min_grip)
+  kept = overlap_of(count, source.size)
   Alignment {
     pose: refined.best.pose,
     pairs: refined.best.pairs,
     error: refined.best.error,
+    overlap: kept,
+    score: score_of(refined.best.error, kept, options.precision),
     free_motions,
     is_converged: refined.is_converged,
     pile: piles.largest(source, refined.best.pairs),
