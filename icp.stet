@@ -10,7 +10,7 @@ import ./src/piles
 import ./src/pose
 import ./src/refining
 import ./src/scan_lines
-import ./src/scoring { overlap_of, score_of }
+import ./src/scoring { Quota, overlap_of }
 import ./src/strays
 import ./src/surface { Surface }
 
@@ -33,7 +33,7 @@ pub data Options {
   // Each stage of the search stops after this many rounds of pairing and solving, even if it hasn't
   // converged.
   max_iterations: Size = 200,
-  // It has converged once a round lowers the error by no more than this share of it.
+  // It has converged once a round lowers the score by no more than this share of it.
   tolerance: F64 = 1e-5,
   // A motion is reported as free if less than this share of it goes across the surface.
   min_grip: F64 = 0.12,
@@ -84,6 +84,7 @@ pub type Problem =
   | bad_shift
   | bad_overlap
   | no_pairs
+  | least_over_most
   | bad_tolerance
   | bad_min_grip
   | bad_precision
@@ -99,6 +100,7 @@ Problem is Shown {
       :bad_shift => "the pose's shift {out_of_range}"
       :bad_overlap => "the overlap has to be over 0 and at most 1"
       :no_pairs => "the overlap is too small to keep even one pair"
+      :least_over_most => "the least overlap is over the most"
       :bad_tolerance => "the tolerance has to be from 0 to 1"
       :bad_min_grip => "min_grip has to be from 0.000001 to 1"
       :bad_precision => "the precision has to be from 0 to 1e100"
@@ -155,16 +157,32 @@ pub fn align(
     identical(result.pose, start) and not result.is_converged
   }
 
-  count = check_input(source, target, start, overlap)
+  align_between(source, target, start, overlap, overlap, options)
+}
+
+// Finds the overlap too, given the least and the most that it may be. Of the numbers of pairs that
+// those allow, it keeps the one that scores best at the pose that it finds.
+pub fn align_between(
+  source: [Point],
+  target: [Point],
+  start: Pose,
+  least: F64,
+  most: F64,
+  options: Options = Options {},
+) -> Alignment fails Problem {
+  check_input(source, target, start)
+  (least_count, most_count) = (pair_count(least, source), pair_count(most, source))
+  if least > most { fail :least_over_most }
   if not 0.0 <= options.tolerance <= 1.0 { fail :bad_tolerance }
 
   // Rounding alone can give a motion a grip of about 1e-8.
   if not 1e-6 <= options.min_grip <= 1.0 { fail :bad_min_grip }
   if not 0.0 <= options.precision <= max_coordinate { fail :bad_precision }
 
+  quota = Quota { least: least_count, most: most_count, precision: options.precision }
   limits = refining.Limits { rounds: options.max_iterations, tolerance: options.tolerance }
   surface = Surface(target)
-  refined = refining.refine(source, surface, start, count, limits)
+  refined = refining.refine(source, surface, start, quota, limits)
 
   // The search's claims are about the tree's points, which are the target's.
   prove identical(surface.tree.points, target)
@@ -176,13 +194,12 @@ pub fn align(
   // The lines are bridged last, since sifting can take a section's own plane for a face.
   sifted = strays.sift(touching, surface)
   free_motions = freedom.free_motions(scan_lines.bridge(sifted, surface, lines), options.min_grip)
-  kept = overlap_of(count, source.size)
   Alignment {
     pose: refined.best.pose,
     pairs: refined.best.pairs,
     error: refined.best.error,
-    overlap: kept,
-    score: score_of(refined.best.error, kept, options.precision),
+    overlap: overlap_of(refined.best.pairs.size, source.size),
+    score: refined.best.score,
     free_motions,
     is_converged: refined.is_converged,
     pile: piles.largest(source, refined.best.pairs),
@@ -202,16 +219,13 @@ pub fn trimmed_error(source: [Point], target: [Point], at: Pose, overlap: F64) -
     }
   }
 
-  count = check_input(source, target, at, overlap)
-  pair_up(source, Tree(target), at, count).error
+  check_input(source, target, at)
+  quota = Quota.exactly(pair_count(overlap, source))
+  pair_up(source, Tree(target), at, quota).error
 }
 
-// Returns how many pairs to keep.
-fn check_input(source: [Point], target: [Point], start: Pose, overlap: F64) -> Size fails Problem {
-  claim succeeds == is_usable(source, target, start, overlap)
-  claim if succeeds {
-    1 <= result <= source.size and F64(result) == (overlap * F64(source.size)).round()
-  }
+fn check_input(source: [Point], target: [Point], start: Pose) fails Problem {
+  claim succeeds == can_be_paired(source, target, start)
 
   if source.is_empty() { fail :empty_source }
   if target.is_empty() { fail :empty_target }
@@ -224,6 +238,14 @@ fn check_input(source: [Point], target: [Point], start: Pose, overlap: F64) -> S
   }
 
   if not is_in_range(start.shift) { fail :bad_shift }
+}
+
+fn pair_count(overlap: F64, source: [Point]) -> Size fails Problem {
+  claim succeeds == keeps_a_pair(overlap, source)
+  claim if succeeds {
+    1 <= result <= source.size and F64(result) == (overlap * F64(source.size)).round()
+  }
+
   if not 0.0 < overlap <= 1.0 { fail :bad_overlap }
   share = (overlap * F64(source.size)).round()
   if share < 1.0 { fail :no_pairs }
@@ -242,11 +264,17 @@ spec fn is_measurable(point: Point) -> Bool {
 }
 
 spec fn is_usable(source: [Point], target: [Point], start: Pose, overlap: F64) -> Bool {
+  can_be_paired(source, target, start) and keeps_a_pair(overlap, source)
+}
+
+spec fn can_be_paired(source: [Point], target: [Point], start: Pose) -> Bool {
   not source.is_empty()
     and not target.is_empty()
     and (every point in source { is_measurable(point) })
     and (every point in target { is_measurable(point) })
     and is_measurable(start.shift)
-    and 0.0 < overlap <= 1.0
-    and (overlap * F64(source.size)).round() >= 1.0
+}
+
+spec fn keeps_a_pair(overlap: F64, source: [Point]) -> Bool {
+  0.0 < overlap <= 1.0 and (overlap * F64(source.size)).round() >= 1.0
 }

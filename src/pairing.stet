@@ -2,6 +2,7 @@
 import parallel
 import ./kd_tree { Tree, is_least, squared_distance }
 import ./pose { Point, Pose }
+import ./scoring { Quota, overlap_of, score_of }
 
 // This is a prime, so that the probes seldom line up with a grid's columns.
 const probe_stride = 61
@@ -11,20 +12,43 @@ pub data Pair { source: Size, target: Size, squared_distance: F64 }
 
 pub fn Pair.distance(self) -> F64 { @squared_distance.sqrt() }
 
-// The pairs that are kept at a pose, closest first, and their root mean square distance.
-pub data Pairing { pose: Pose, pairs: List<Pair>, error: F64 }
+// The pairs that are kept at a pose, closest first, their root mean square distance and its score.
+pub data Pairing { pose: Pose, pairs: List<Pair>, error: F64, score: F64 }
 
-// Of pairs that are equally close, those that come first in the source are kept.
-pub fn pair_up(source: [Point], target: Tree, pose: Pose, count: Size) -> Pairing {
-  require 1 <= count <= source.size
-  claim identical(result.pose, pose) and result.pairs.size == count
+// Keeps the allowed number of pairs that scores best. Of pairs that are equally close, those that
+// come first in the source are kept.
+pub fn pair_up(source: [Point], target: Tree, pose: Pose, quota: Quota) -> Pairing {
+  require quota.most <= source.size
+  claim identical(result.pose, pose) and quota.least <= result.pairs.size <= quota.most
   claim are_trimmed(result.pairs, result.error, source, target.points, pose)
 
-  pairs = closest_pairs(source, target, pose, count, guess_reach(source, target, pose, count))
-    else closest_pairs(source, target, pose, count, F64.infinity())
+  reach = guess_reach(source, target, pose, quota.most)
+  var pairs = closest_pairs(source, target, pose, quota.most, reach)
+    else closest_pairs(source, target, pose, quota.most, F64.infinity())
     else panic("every point is within an endless reach")
+  pairs.truncate(best_count(pairs, source.size, quota))
   error = root_mean_square(pairs)
-  Pairing { pose, pairs, error }
+  score = score_of(error, overlap_of(pairs.size, source.size), quota.precision)
+  Pairing { pose, pairs, error, score }
+}
+
+// Returns how many of the first pairs score best, for a source of this size. Of numbers that tie,
+// it's the largest.
+fn best_count(pairs: [Pair], size: Size, quota: Quota) -> Size {
+  require quota.most <= pairs.size
+
+  if quota.least == quota.most { return quota.most }
+
+  var best = quota.least, lowest = F64.infinity(), total = 0.0
+  for at, pair in pairs[..quota.most] {
+    total += pair.squared_distance
+    count = at + 1
+    if count < quota.least { continue }
+    score = score_of((total / F64(count)).sqrt(), overlap_of(count, size), quota.precision)
+    if score <= lowest { (best, lowest) = (count, score) }
+  }
+
+  best
 }
 
 // Returns none if fewer than `count` points have a counterpart within `reach`, a squared distance.

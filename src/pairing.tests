@@ -7,13 +7,14 @@ fn along_x(xs: [F64]) -> List<Point> { xs.map(x => vec3(x, 0.0, 0.0)) }
 
 test "the closest pairs are kept, closest first" {
   pose = Pose { shift: vec3(1.0, 0.0, 0.0) }
-  pairing = pair_up(along_x([6.0, 99.0, -2.0]), Tree(along_x([0.0, 14.0, 30.0])), pose, 2)
+  pairing =
+    pair_up(along_x([6.0, 99.0, -2.0]), Tree(along_x([0.0, 14.0, 30.0])), pose, Quota.exactly(2))
   expect pairing.pairs.map(pair => (pair.source, pair.distance())) == [(2, 1.0), (0, 7.0)]
   expect pairing.error == 5.0
 }
 
 test "a tie at the cutoff goes to the earlier point, and doesn't change the count" {
-  pairing = pair_up(along_x([1.0, -1.0, 0.0, 1.0]), Tree(along_x([0.0])), Pose {}, 3)
+  pairing = pair_up(along_x([1.0, -1.0, 0.0, 1.0]), Tree(along_x([0.0])), Pose {}, Quota.exactly(3))
   expect pairing.pairs.map(pair => pair.source) == [2, 0, 1]
 }
 
@@ -60,7 +61,7 @@ test "a reach that was guessed too short doesn't change the answer" {
 }
 
 fn expect_plain_answer(source: [Point], target: [Point], pose: Pose, count: Size) {
-  pairing = pair_up(source, Tree(target), pose, count)
+  pairing = pair_up(source, Tree(target), pose, Quota.exactly(count))
   gaps = plain.nearest_gaps(source, target, pose)
   closest_first = List.filled_by(source.size, index => index).sorted_by(index => gaps[index])
   expect pairing.pairs.map(pair => pair.source) == closest_first[..count]

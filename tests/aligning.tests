@@ -1,5 +1,5 @@
 // Tests of the package as its users see it.
-import icp { Options, Point, Pose }
+import icp { Alignment, Options, Point, Pose }
 import random
 import vectors { vec3 }
 import ./plain
@@ -90,14 +90,50 @@ test "the rules hold for a source that's first aligned by a sample, even from th
 fn checked_pose(source: [Point], target: [Point], start: Pose, count: Size, rounds: Size) -> Pose {
   overlap = F64(count) / F64(source.size)
   found = icp.align(source, target, start, overlap, Options { max_iterations: rounds })
+  expect found.pairs.size == count
+  expect_trimmed(found, source, target, start)
+  found.pose
+}
 
+test "the rules hold for any range" (seed: u32, from: Kind, to: Kind, rounds: u8) {
+  var rng = random.new(seed)
+  (source, target) = (cloud(edit rng, from), cloud(edit rng, to))
+  start = if rng.chance(0.5) { Pose {} } else { random_pose(edit rng) }
+  most = 1 + rng.below(source.size)
+  options = Options { max_iterations: rounds, precision: [0.0, 1e-6, 0.5, 1e100][rng.below(4)] }
+  check_range(source, target, start, 1 + rng.below(most), most, options)
+}
+
+// Aligns the clouds with a range of numbers of pairs, and checks each against the plain version.
+fn check_range(
+  source: [Point],
+  target: [Point],
+  start: Pose,
+  least: Size,
+  most: Size,
+  options: Options,
+) {
+  size = F64(source.size)
+  found = icp.align_between(source, target, start, F64(least) / size, F64(most) / size, options)
+  expect_trimmed(found, source, target, start)
+
+  at_start = plain.scores(source, target, start, options.precision)
+  at_pose = plain.scores(source, target, found.pose, options.precision)
+  expect found.pairs.size == plain.best_count(at_pose, least, most)
+  expect found.score == at_pose[found.pairs.size - 1]
+  for count in least..=most { expect found.score <= at_start[count - 1] }
+}
+
+fn expect_trimmed(found: Alignment, source: [Point], target: [Point], start: Pose) {
+  count = found.pairs.size
+  expect found.overlap == F64(count) / F64(source.size)
   expect found.pose.rotation.matrix.determinant().is_near(1.0, 1e-12)
   expect found.error == plain.trimmed_error(source, target, found.pose, count)
   expect found.error <= plain.trimmed_error(source, target, start, count)
-  expect found.error == icp.trimmed_error(source, target, found.pose, overlap)
+  expect found.error == icp.trimmed_error(source, target, found.pose, found.overlap)
 
   kept = Set.of(found.pairs.map(pair => pair.source))
-  expect found.pairs.size == count and kept.size == count
+  expect kept.size == count
   gaps = plain.nearest_gaps(source, target, found.pose)
   for pair in found.pairs {
     gap = plain.squared_gap(source[pair.source], found.pose, target[pair.target])
@@ -106,7 +142,6 @@ fn checked_pose(source: [Point], target: [Point], start: Pose, count: Size, roun
 
   farthest_kept = found.pairs.map(pair => pair.squared_distance).max() else panic("no pairs")
   for index, gap in gaps { expect kept.has(index) or gap >= farthest_kept }
-  found.pose
 }
 
 test "any mix of huge and tiny coordinates gives finite numbers" (seed: u32, from: Kind, to: Kind) {

@@ -19,3 +19,22 @@ pub fn trimmed_error(source: [Point], target: [Point], pose: Pose, count: Size) 
   for gap in nearest_gaps(source, target, pose).sorted()[..count] { total += gap }
   (total / F64(count)).sqrt()
 }
+
+// Returns the score for keeping one pair, then for two, and so on.
+pub fn scores(source: [Point], target: [Point], pose: Pose, precision: F64) -> List<F64> {
+  var total = 0.0, found = List<F64>()
+  for at, gap in nearest_gaps(source, target, pose).sorted() {
+    total += gap
+    (error, share) = ((total / F64(at + 1)).sqrt(), F64(at + 1) / F64(source.size))
+    found.push(max(error, precision) / (share * share.sqrt()))
+  }
+
+  found
+}
+
+// Returns the largest number of pairs in a range that no other number in it scores better than.
+pub fn best_count(by_count: [F64], least: Size, most: Size) -> Size {
+  allowed = by_count[least - 1..most]
+  lowest = allowed.min()
+  least + (allowed.find_last_where(score => score == lowest) else panic("an empty range"))
+}
