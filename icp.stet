@@ -59,12 +59,15 @@ pub data Alignment {
   // The source point that the most pairs have, if that's 20 or more and over a twentieth of them.
   // It may be a placeholder for a missed ray, and have pinned the pose.
   pile: Pile? = none,
+  // Whether the range allowed several numbers of pairs, and the lowest won.
+  may_overlap_less: Bool = false,
 }
 
 // Says in words why the pose shouldn't be taken as it is, or returns none if there's no such
 // reason.
 pub fn Alignment.warning(self) -> Text? {
-  claim (result is none) == (@free_motions.is_empty() and @is_converged and @pile is none)
+  claim (result is none)
+    == (@free_motions.is_empty() and @is_converged and @pile is none and not @may_overlap_less)
 
   var reasons = @free_motions.map(motion => "it can {motion}")
   if not @is_converged {
@@ -72,6 +75,9 @@ pub fn Alignment.warning(self) -> Text? {
   }
 
   if @pile is some(pile) { reasons.push("{pile}") }
+  if @may_overlap_less {
+    reasons.push("the clouds may overlap less than the range allows")
+  }
 
   if reasons.is_empty() { none } else { "the pose isn't certain: {reasons.join("; ")}" }
 }
@@ -203,6 +209,7 @@ pub fn align_between(
     free_motions,
     is_converged: refined.is_converged,
     pile: piles.largest(source, refined.best.pairs),
+    may_overlap_less: refined.best.pairs.size == least_count < most_count,
   }
 }
 

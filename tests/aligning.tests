@@ -122,6 +122,7 @@ fn check_range(
   expect found.pairs.size == plain.best_count(at_pose, least, most)
   expect found.score == at_pose[found.pairs.size - 1]
   for count in least..=most { expect found.score <= at_start[count - 1] }
+  expect found.may_overlap_less == (least < most and found.pairs.size == least)
 }
 
 fn expect_trimmed(found: Alignment, source: [Point], target: [Point], start: Pose) {

@@ -46,6 +46,19 @@ test "an end of the range wins if the best number is past it" {
   expect found.pairs.size == count and found.score.to_fixed(4) == score
 }
 
+test "only the lowest of several numbers is warned of, beside the other reasons" {
+  (least, most) = each((0.3, 1.0), (0.3, 0.7), (0.9, 1.0), (0.9, 0.9), (0.86, 0.94))
+  found = measured(ten_points, least, most)
+  expect found.may_overlap_less == ((least, most) == (0.9, 1.0))
+  ending = if found.may_overlap_less {
+    "; the clouds may overlap less than the range allows"
+  } else {
+    ""
+  }
+
+  expect found.warning() is some(text) and text.ends_with("after max_iterations rounds{ending}")
+}
+
 test "of numbers that tie, the largest wins" {
   source = [vec3(1.0, 0.0, 0.0), vec3(9.0, 2.0, 0.0), vec3(9.0, 0.0, 2.0), vec3(2.0, 9.0, 0.0)]
   (one, found) = (measured(source, 0.25, 0.75), measured(source, 0.25, 1.0))
