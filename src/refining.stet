@@ -1,4 +1,5 @@
 // The iteration: pair the points, solve for the motion that fits the pairs, and repeat.
+import parallel
 import random
 import ./contacts
 import ./gliding
@@ -12,6 +13,15 @@ import ./surface { Surface }
 // A search for more pairs than this begins on a sample, which has one in `thinning` of the points.
 const max_direct_pairs = 8000
 const thinning = 8
+
+// A few pairs of a sample can fit well by luck, as their share of the whole source never would.
+const min_sample_pairs = 50
+
+// A sweep tries this many numbers of pairs. Each trial only has to come near the pose, so it's
+// short, and is on a sample that has about `trial_pairs` at the highest of them.
+const trials = 12
+const trial_pairs = 1000
+const max_trial_rounds = 10
 
 // Gliding converges in a few rounds where it works at all.
 const max_glides = 12
@@ -43,7 +53,17 @@ pub fn refine(
     return settle(source, target.tree, first, quota, limits)
   }
 
-  settled = settle(source, target.tree, at_start, quota, limits)
+  var first = at_start
+  if quota.least < quota.most and limits.rounds > 0 {
+    first = sweep(source, target, first, quota, quota, limits)
+
+    // The walls that hold a pose may be only a few more pairs, which the first sweep steps over.
+    found = first.pairs.size
+    a_few_more = Quota { ..quota, least: found, most: min(found + found.ceil_div(2), quota.most) }
+    first = sweep(source, target, first, a_few_more, quota, limits)
+  }
+
+  settled = settle(source, target.tree, first, quota, limits)
 
   // Gliding can go astray on a cloud that isn't a surface, so it's only kept if it ends up better.
   glided = glide(source, target, settled.best, quota, min(max_glides, limits.rounds))
@@ -67,14 +87,70 @@ fn has_stalled(after: Pairing, before: Pairing, tolerance: F64) -> Bool {
 
 // Aligns a sample of the source. That does most of the rounds at a fraction of their cost.
 fn head_start(source: [Point], target: Surface, start: Pose, quota: Quota, limits: Limits) -> Pose {
-  require thinning <= quota.most <= source.size
+  refine(sample_of(source, thinning), target, start, thinned(quota, thinning), limits).best.pose
+}
 
-  // One point is picked from each run, which keeps a scan's order but can't pick out one column.
+// One point is picked from each run, which keeps a scan's order but can't pick out one column.
+fn sample_of(source: [Point], run: Size) -> List<Point> {
   var rng = random.new(0)
-  sample =
-    List.filled_by(source.size / thinning, run => source[run * thinning + rng.below(thinning)])
-  thinned = Quota { ..quota, least: max(quota.least / thinning, 1), most: quota.most / thinning }
-  refine(sample, target, start, thinned, limits).best.pose
+  List.filled_by(source.size / run, at => source[at * run + rng.below(run)])
+}
+
+// Returns the quota for a sample that has one in `run` of the points.
+fn thinned(quota: Quota, run: Size) -> Quota {
+  if run == 1 { return quota }
+  Quota { ..quota, least: max(quota.least / run, min_sample_pairs), most: quota.most / run }
+}
+
+// At a rough pose, the best number of pairs can leave out just the walls that would correct it, or
+// take in points that drag it away. So each trial holds to one of the `tried` numbers at first, and
+// only then lets the score choose.
+fn sweep(
+  source: [Point],
+  target: Surface,
+  take first: Pairing,
+  tried: Quota,
+  quota: Quota,
+  limits: Limits,
+) -> Pairing {
+  proved require is_genuine(first, source, target.tree, quota)
+  claim is_genuine(result, source, target.tree, quota)
+  claim is_no_worse(result, old first)
+
+  run = max(tried.most / trial_pairs, 1)
+  sample = sample_of(source, run)
+  brief = Limits { ..limits, rounds: min(limits.rounds, max_trial_rounds) }
+  poses = parallel.map(trial_counts(thinned(tried, run)), count => {
+    near = approach(sample, target, first.pose, Quota.exactly(count), brief)
+    approach(sample, target, near, thinned(quota, run), brief)
+  })
+
+  var best = first
+  for pose in poses {
+    next = pair_up(source, target.tree, pose, quota)
+    if is_better(next, best) { best = next }
+  }
+
+  best
+}
+
+// Returns numbers from the least to the most, each larger than the last by the same factor.
+fn trial_counts(quota: Quota) -> List<Size> {
+  factor = (F64(quota.most) / F64(quota.least)).pow(1.0 / F64(trials - 1))
+  var counts: List<Size> = List.filled_by(trials, at => {
+    (F64(quota.least) * factor.powi(at)).round().to_int(quota.least, quota.most)
+      else panic("the last number rounds to the most")
+  })
+
+  counts.dedup()
+  counts
+}
+
+fn approach(source: [Point], target: Surface, start: Pose, quota: Quota, limits: Limits) -> Pose {
+  settled =
+    settle(source, target.tree, pair_up(source, target.tree, start, quota), quota, limits).best
+  glided = glide(source, target, settled, quota, limits.rounds)
+  if is_better(glided, settled) { glided.pose } else { settled.pose }
 }
 
 // Pulls each point toward its partner, until that no longer helps.

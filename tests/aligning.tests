@@ -104,6 +104,13 @@ test "the rules hold for any range" (seed: u32, from: Kind, to: Kind, rounds: u8
   check_range(source, target, start, 1 + rng.below(most), most, options)
 }
 
+test "the rules hold for a range that's first tried on a sample, even if its least is one pair" {
+  var rng = random.new(5)
+  (source, target) = (scan(edit rng, 9000, 0.01, hills), scan(edit rng, 40, 0.0, hills))
+  options = Options { max_iterations: each(0, 1, 200) }
+  check_range(source, target, nudge(edit rng, 0.2), each(1, 8500), 8501, options)
+}
+
 // Aligns the clouds with a range of numbers of pairs, and checks each against the plain version.
 fn check_range(
   source: [Point],
@@ -195,6 +202,23 @@ test "a search that's cut short says so" {
   expect not found.is_converged
   expect found.warning()
     == "the pose isn't certain: it was still moving after max_iterations rounds"
+}
+
+test "a search with a range hasn't converged while the score is still falling" {
+  var rng = random.new(3)
+  target = scan(edit rng, 2000, 0.0, hills)
+  source = scan(edit rng, 200, 0.01, (u, v) => hills(u + 0.5, v))
+  (start, rounds) = (nudge(edit rng, 0.3), each(0, 1, 200))
+  found = icp.align_between(source, target, start, 0.3, 1.0, Options { max_iterations: rounds })
+  expect found.is_converged == (rounds == 200)
+}
+
+test "the search goes on below the precision" {
+  var rng = random.new(3)
+  target = scan(edit rng, 200, 0.0, hills)
+  options = Options { precision: 10.0 }
+  found = icp.align_between(target, target, nudge(edit rng, 0.1), each(0.3, 1.0), 1.0, options)
+  expect found.error < 1e-12 and found.score == 10.0 and found.is_converged
 }
 
 test "a looser tolerance ends the search sooner" {

@@ -1,7 +1,8 @@
 // Tests of the search for a pose and an overlap together.
 import icp { Alignment, Point, Pose }
+import random
 import vectors { vec3 }
-import ./shapes { grid }
+import ./shapes { disagreement, grid, nudge, random_point, scan }
 
 const offset = vec3(0.06, 0.04, 0.0)
 
@@ -19,6 +20,67 @@ fn less(points: [Point], shift: Point) -> List<Point> { points.map(point => poin
 fn align_ground(side: Size, from: F64, least: F64 = 0.3, most: F64 = 1.0) -> Alignment {
   source = less(ground_grid(side, from), offset)
   icp.align_between(source, ground_grid(81, -1.0), Pose {}, least, most)
+}
+
+fn miss(found: Alignment, shift: Point, source: [Point]) -> F64 {
+  disagreement(found.pose, Pose { shift }, source)
+}
+
+test "a grid that half overlaps keeps just the points that have a counterpart" {
+  found = align_ground(81, 0.0)
+  expect miss(found, offset, less(ground_grid(81, 0.0), offset)) < 0.001
+  expect found.pairs.size == 3321 and found.overlap == 41.0 / 81.0 and found.warning() is none
+}
+
+test "the overlap is found for grids that share no points" {
+  (from, overlap) = each((-1.0, 1.0), (-0.5, 0.75), (0.0, 0.5), (0.2, 0.4))
+  found = align_ground(64, from)
+  expect miss(found, offset, less(ground_grid(64, from), offset)) < 0.01
+  expect (found.overlap - overlap).abs() < 0.04 and found.warning() is none
+}
+
+// Returns points that are `step` apart, from half a step along each side.
+fn panel(columns: Size, rows: Size, step: F64, place: fn(F64, F64) -> Point) -> List<Point> {
+  List.filled_by(
+    columns * rows,
+    i => place(step * (F64(i / rows) + 0.5), step * (F64(i % rows) + 0.5)),
+  )
+}
+
+// A floor that's 4 wide, with this many points on a side, and two walls that are 0.5 high.
+fn low_walls(side: Size) -> List<Point> {
+  step = 4.0 / F64(side)
+  panel(side, side, step, (x, y) => vec3(x, y, 0.0))
+    + panel(side, side / 8, step, (y, z) => vec3(0.0, y, z))
+    + panel(side, side / 8, step, (x, z) => vec3(x, 0.0, z))
+}
+
+test "walls aren't trimmed away, although the floor matches exactly at the start" {
+  (target, shift) = (low_walls(80), vec3(0.2, 0.15, 0.0))
+  source = less(target, shift)
+  found = icp.align_between(source, target, Pose {}, 0.3, 1.0)
+  expect miss(found, shift, source) < 0.001 and found.pairs.size == 8000 and found.warning() is none
+}
+
+test "walls hold the pose when the least overlap would lose them and the most would drag it" {
+  (target, shift) = (low_walls(24), vec3(2.0, 1.0, 0.0) / 6.0)
+  more_floor = panel(each(3, 10, 20, 35, 55), 24, 1.0 / 6.0, (x, y) => vec3(4.0 + x, y, 0.0))
+  source = less(target + more_floor, shift)
+  found = icp.align_between(source, target, Pose {}, each(0.05, 0.3), 1.0)
+  expect miss(found, shift, source) < 0.001 and found.pairs.size == target.size
+}
+
+test "noisy scans with outliers are aligned from a rough start, whatever their overlap" {
+  tenths = each(4..=9)
+  var rng = random.new(tenths)
+  covered = F64(tenths) / 9.0
+  target = scan(edit rng, 12_000, 0.002, ground)
+  surface = scan(edit rng, 900, 0.002, (u, v) => ground(u + 2.0 * (1.0 - covered), v))
+  outliers = List.filled_by(100, _ => vec3(0.0, 0.0, 3.5) + random_point(edit rng) * 0.3)
+
+  found = icp.align_between(surface + outliers, target, nudge(edit rng, 0.05), 0.3, 1.0)
+  expect miss(found, Point.zero(), surface) < 0.02 and found.warning() is none
+  expect (found.overlap - F64(tenths) / 10.0).abs() < 0.04
 }
 
 test "a least that's over the truth is warned of" {
