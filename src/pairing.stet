@@ -22,75 +22,85 @@ pub fn pair_up(source: [Point], target: Tree, pose: Pose, quota: Quota) -> Pairi
   claim identical(result.pose, pose) and quota.least <= result.pairs.size <= quota.most
   claim are_trimmed(result.pairs, result.error, source, target.points, pose)
 
-  reach = guess_reach(source, target, pose, quota.most)
-  var pairs = closest_pairs(source, target, pose, quota.most, reach)
-    else closest_pairs(source, target, pose, quota.most, F64.infinity())
+  pairs = closest_pairs(source, target, pose, quota, guess_reach(source, target, pose, quota))
+    else closest_pairs(source, target, pose, quota, F64.infinity())
     else panic("every point is within an endless reach")
-  pairs.truncate(best_count(pairs, source.size, quota))
   error = root_mean_square(pairs)
   score = score_of(error, overlap_of(pairs.size, source.size), quota.precision)
   Pairing { pose, pairs, error, score }
 }
 
-// Returns how many of the first pairs score best, for a source of this size. Of numbers that tie,
+// Returns none if a point that would be kept has no counterpart within `reach`, a squared distance.
+fn closest_pairs(
+  source: [Point],
+  target: Tree,
+  pose: Pose,
+  quota: Quota,
+  reach: F64,
+) -> List<Pair>? {
+  require quota.most <= source.size
+  claim if reach == F64.infinity() { result is not none }
+  claim if result is some(pairs) {
+    quota.least <= pairs.size <= quota.most and are_closest(pairs, source, target.points, pose)
+  }
+
+  // A point that's out of reach is put at the reach. That flatters just the numbers that would keep
+  // it, so a number that wins without it is truly the best.
+  var pairs = parallel.filled_by(source.size, index => pair_of(index, source, target, pose, reach))
+  parallel.sort_with(edit pairs, is_closer)
+  count = best_count(pairs, quota)
+  pairs.truncate(count)
+  if reach < F64.infinity() and not pairs[count - 1].squared_distance < reach { return none }
+  pairs
+}
+
+fn pair_of(index: Size, source: [Point], target: Tree, pose: Pose, reach: F64) -> Pair {
+  nearest = target.nearest(pose.apply(source[index]), reach)
+  Pair { source: index, target: nearest.index, squared_distance: nearest.squared_distance }
+}
+
+// Given a pair for every point, returns how many of the first ones score best. Of numbers that tie,
 // it's the largest.
-fn best_count(pairs: [Pair], size: Size, quota: Quota) -> Size {
+fn best_count(pairs: [Pair], quota: Quota) -> Size {
   require quota.most <= pairs.size
 
   if quota.least == quota.most { return quota.most }
 
   var best = quota.least, lowest = F64.infinity(), total = 0.0
-  for at, pair in pairs[..quota.most] {
-    total += pair.squared_distance
-    count = at + 1
+  for count in 1..quota.most + 1 {
+    total += pairs[count - 1].squared_distance
     if count < quota.least { continue }
-    score = score_of((total / F64(count)).sqrt(), overlap_of(count, size), quota.precision)
+    score = score_of((total / F64(count)).sqrt(), overlap_of(count, pairs.size), quota.precision)
     if score <= lowest { (best, lowest) = (count, score) }
   }
 
   best
 }
 
-// Returns none if fewer than `count` points have a counterpart within `reach`, a squared distance.
-fn closest_pairs(
-  source: [Point],
-  target: Tree,
-  pose: Pose,
-  count: Size,
-  reach: F64,
-) -> List<Pair>? {
-  require 1 <= count <= source.size
-  claim if reach == F64.infinity() { result is not none }
-  claim if result is some(pairs) {
-    pairs.size == count and are_closest(pairs, source, target.points, pose)
-  }
-
-  var pairs = parallel.filled_by(source.size, index => {
-    nearest = target.nearest(pose.apply(source[index]), reach)
-    Pair { source: index, target: nearest.index, squared_distance: nearest.squared_distance }
-  })
-
-  parallel.sort_with(edit pairs, is_closer)
-  pairs.truncate(count)
-  if reach < F64.infinity() and not pairs[count - 1].squared_distance < reach { return none }
-  pairs
-}
-
 // The points that are farthest from the target take longest to pair, and are then dropped. So this
 // guesses a squared distance that's a little past the last pair to be kept, from a few of the
 // points.
-fn guess_reach(source: [Point], target: Tree, pose: Pose, count: Size) -> F64 {
+fn guess_reach(source: [Point], target: Tree, pose: Pose, quota: Quota) -> F64 {
   // The margin is at least four standard deviations of the cutoff's rank among the probes.
-  probes = source.size / probe_stride
-  rank = count / probe_stride + 2 * probes.isqrt()
-  if rank >= probes { return F64.infinity() }
+  size = source.size / probe_stride
+  margin = 2 * size.isqrt()
+  (least, most) = (quota.least / probe_stride, quota.most / probe_stride)
+  if least + margin >= size { return F64.infinity() }
 
-  var gaps = parallel.filled_by(
-    probes,
-    i => target.nearest(pose.apply(source[i * probe_stride])).squared_distance,
-  )
-  gaps.sort_by(gap => gap)
-  gaps[rank].nextafter(F64.infinity())
+  var probes =
+    parallel.filled_by(size, i => pair_of(i * probe_stride, source, target, pose, F64.infinity()))
+  probes.sort_with(is_closer)
+
+  // From twice the best score on, a pair can't help a higher number to win.
+  best = best_count(probes, Quota { ..quota, least: least + 1, most: min(most + 1, size) })
+  score = score_of(root_mean_square(probes[..best]), overlap_of(best, size), quota.precision)
+  enough = max(just_past(probes, best + margin), (2.0 * score).powi(2))
+  min(enough, just_past(probes, most + margin))
+}
+
+fn just_past(probes: [Pair], rank: Size) -> F64 {
+  probe = probes.get(rank) else return F64.infinity()
+  probe.squared_distance.nextafter(F64.infinity())
 }
 
 // A NaN goes last, which makes this a valid order for any pairs.
