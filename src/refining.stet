@@ -15,12 +15,12 @@ const max_direct_pairs = 8000
 const thinning = 8
 
 // A few pairs of a sample can fit well by luck, as their share of the whole source never would.
-const min_sample_pairs = 50
+const min_sample_pairs = 25
 
 // A sweep tries this many numbers of pairs. Each trial only has to come near the pose, so it's
 // short, and is on a sample that has about `trial_pairs` at the highest of them.
 const trials = 12
-const trial_pairs = 1000
+const trial_pairs = 400
 const max_trial_rounds = 10
 
 // Gliding converges in a few rounds where it works at all.

@@ -39,6 +39,7 @@ fn answers() -> List<Alignment> {
     icp.align(hills(edit rng), hills(edit rng), rough, 0.9),
     icp.align(tunnel(edit rng), tunnel(edit rng), rough, 0.9),
     icp.align(lattice(edit rng), lattice(edit rng), Pose {}, 0.9),
+    icp.align_between(hills(edit rng), hills(edit rng), rough, 0.3, 1.0),
   ]
 }
 

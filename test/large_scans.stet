@@ -1,5 +1,6 @@
-// Aligns two scans of a million points that partly overlap, and prints how long that took.
-import icp { Point, Pose, Rotation }
+// Aligns two scans of a million points that overlap by three quarters, with a single overlap and
+// with a range, and prints how long each took.
+import icp { Alignment, Point, Pose, Problem, Rotation }
 import random { Rng }
 import vectors { vec3 }
 
@@ -22,14 +23,20 @@ fn main() -> u8 {
     shift: vec3(0.05, -0.05, 0.02),
   }
 
+  is_single_right = is_right("an overlap of 0.7", () => icp.align(source, target, start, 0.7))
+  is_range_right = is_right("0.3 to 1", () => icp.align_between(source, target, start, 0.3, 1.0))
+  if is_single_right and is_range_right { 0 } else { 1 }
+}
+
+fn is_right(name: Str, align: fn() -> Alignment fails Problem) -> Bool {
   began = Clock.monotonic()
-  found = icp.align(source, target, start, 0.7)
+  found = align()
   elapsed = Clock.monotonic() - began
 
   // The right pose is the identity, and it should be found to within the points' spacing.
   miss = found.pose.rotation.radians() + found.pose.shift.length()
   Console.print(
-    "{size} points in {elapsed.ms()} ms, error {found.error.to_fixed(6)}, missed by {miss.to_fixed(6)}"
+    "{size} points with {name} in {elapsed.ms()} ms, error {found.error.to_fixed(6)}, missed by {miss.to_fixed(6)}"
   )
-  if found.warning() is none and miss < 2.0 / F64(size).sqrt() { 0 } else { 1 }
+  found.warning() is none and miss < 2.0 / F64(size).sqrt() and 0.7 <= found.overlap <= 0.76
 }
