@@ -1,5 +1,13 @@
 # Notes
 
+## Open question
+**Should points that the score drops from between scan lines still hold the pose?** Where two scans'
+lines don't coincide, the score can keep only what matches closely, such as a corridor's end wall
+without its sections. The free motions are those of the kept pairs, just as for that single overlap,
+so a shape that fixes the pose is then warned of. Rule 7 is read as being about the kept pairs.
+Letting dropped points hold would lift that warning, but would call a pose certain because of points
+that it wasn't fitted to.
+
 ## Rules that must always hold
 1. My cloud is only ever turned and shifted. It's never mirrored, stretched or shrunk.
 2. The overlap that I'm given is that of my pairs. At that overlap, the trimmed error of my pose is

@@ -1,7 +1,9 @@
 // Tests of the search for a pose and an overlap together.
-import icp { Alignment, Point, Pose }
+import icp { Alignment, Options, Pile, Point, Pose }
 import random
 import vectors { vec3 }
+import ./cross_sections { end_wall, is_slide_along_x, sections }
+import ./forms { Form }
 import ./shapes { disagreement, grid, nudge, random_point, scan }
 
 const offset = vec3(0.06, 0.04, 0.0)
@@ -94,4 +96,39 @@ test "a range that allows one number gives the answer of that single overlap" {
   found = align_ground(64, 0.0, 0.6, each(0.6, 0.6002))
   expect found == icp.align(less(ground_grid(64, 0.0), offset), ground_grid(81, -1.0), Pose {}, 0.6)
   expect found.warning() is none
+}
+
+test "a corridor whose source goes on past the target can only slide" {
+  found = icp.align_between(sections(20, 0.5), sections(15, 0.5), Pose {}, 0.3, 1.0)
+  expect found.free_motions is [slide] and is_slide_along_x(slide)
+}
+
+test "placeholders that a range keeps are warned of" {
+  cloud = ground_grid(81, -1.0) + List.filled(3000, Point.zero())
+  found = icp.align_between(cloud, cloud, Pose {}, 0.3, 1.0)
+  expect found.pairs.size == 9561 and found.pile == Pile { point: Point.zero(), size: 3000 }
+  expect found.warning() is some(text) and text.contains("3000 of the pairs")
+}
+
+test "each form has just its own free motions with a range, despite strays and an overhang" {
+  var rng = random.new(each(0..3))
+  form = each(Form.all)
+  target = scan(edit rng, 1500, 0.003, (u, v) => form.at(u, 0.8 * v))
+  source = form.scan(edit rng, 300, 0.003) + form.strays(edit rng, 60)
+  free = icp.align_between(source, target, nudge(edit rng, 0.03), 0.3, 1.0).free_motions
+  slides = free.count(motion => motion is :slide(_))
+  expect (slides, free.size - slides) == (form.slides, form.turns)
+}
+
+// See the open question in NOTES.md.
+test "the free motions are those of the kept pairs, even if the score drops the lines that hold" {
+  source = end_wall() + sections(38, 0.25, 0.125)
+  target = end_wall() + sections(20, 0.5)
+  found = icp.align_between(source, target, Pose {}, 0.3, 1.0)
+  expect found.pairs.size == end_wall().size and found.free_motions.size == 3
+
+  no_rounds = Options { max_iterations: 0 }
+  single = icp.align(source, target, found.pose, found.overlap, no_rounds)
+  expect found.pairs == single.pairs and found.free_motions == single.free_motions
+  expect icp.align(source, target, found.pose, 1.0, no_rounds).free_motions.is_empty()
 }
