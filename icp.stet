@@ -123,11 +123,7 @@ pub fn align(
   overlap: F64,
   options: Options = Options {},
 ) -> Alignment fails Problem {
-  claim succeeds
-    == (is_usable(source, target, start, overlap)
-      and 0.0 <= options.tolerance <= 1.0
-      and 1e-6 <= options.min_grip <= 1.0
-      and 0.0 <= options.precision <= 1e100)
+  claim succeeds == (is_usable(source, target, start, overlap) and are_in_range(options))
 
   // The pose is either the start or has a lower error, and the error that's reported is its own.
   claim if succeeds {
@@ -176,6 +172,82 @@ pub fn align_between(
   most: F64,
   options: Options = Options {},
 ) -> Alignment fails Problem {
+  spec size = F64(source.size)
+  spec lowest = (least * size).round()
+  spec highest = (most * size).round()
+
+  claim succeeds
+    == (is_usable(source, target, start, least)
+      and is_usable(source, target, start, most)
+      and least <= most
+      and are_in_range(options))
+
+  // An allowed number of pairs is kept. They're the closest ones, and give the overlap and the
+  // score.
+  claim if succeeds {
+    lowest <= F64(result.pairs.size) <= highest
+      and pairing.are_trimmed(result.pairs, result.error, source, target, result.pose)
+      and result.overlap == F64(result.pairs.size) / size
+      and identical(result.score, stated_score(result.error, result.overlap, options))
+  }
+
+  // That overlap asks for as many pairs again. With it, the pose has the error that's reported, and
+  // is either the start or has a lower error.
+  claim if succeeds {
+    keeps_a_pair(result.overlap, source)
+      and (result.overlap * size).round() == F64(result.pairs.size)
+  }
+
+  claim if succeeds {
+    if trimmed_error(source, target, result.pose, result.overlap) returns after {
+      identical(result.error, after)
+    }
+  }
+
+  claim if succeeds {
+    if trimmed_error(source, target, start, result.overlap) returns before {
+      identical(result.pose, start)
+        or result.error < before
+        or (before.is_nan() and lowest < highest)
+    }
+  }
+
+  // No allowed number scores better at that pose, and no higher one scores as well.
+  claim if succeeds {
+    every rival: List<Pair> {
+      if lowest <= F64(rival.size) <= highest
+          and pairing.are_closest(rival, source, target, result.pose) {
+        score = stated_score(pairing.error_for(rival), F64(rival.size) / size, options)
+        not score < result.score and if rival.size > result.pairs.size { score != result.score }
+      }
+    }
+  }
+
+  // Nor does any score better at the start.
+  claim if succeeds {
+    every rival: List<Pair> {
+      if lowest <= F64(rival.size) <= highest
+          and pairing.are_closest(rival, source, target, start) {
+        not stated_score(pairing.error_for(rival), F64(rival.size) / size, options) < result.score
+      }
+    }
+  }
+
+  claim if succeeds {
+    result.may_overlap_less == (F64(result.pairs.size) == lowest < highest)
+  }
+
+  claim if succeeds { piles.is_largest(result.pile, source, result.pairs) }
+
+  // No one point of the source can pin the pose without a warning.
+  claim if succeeds and result.warning() is none {
+    every point in source { not piles.is_large_pile(point, source, result.pairs) }
+  }
+
+  claim if succeeds and options.max_iterations == 0 {
+    identical(result.pose, start) and not result.is_converged
+  }
+
   check_input(source, target, start)
   (least_count, most_count) = (pair_count(least, source), pair_count(most, source))
   if least > most { fail :least_over_most }
@@ -192,6 +264,8 @@ pub fn align_between(
 
   // The search's claims are about the tree's points, which are the target's.
   prove identical(surface.tree.points, target)
+  proof scoring.overlap_rounds_back(refined.best.pairs.size, source.size)
+  proof pairing.errors_agree(refined.best.pairs, source, target, refined.best.pose)
 
   sampled = contacts.sample(source, surface, refined.best)
   lines = scan_lines.find(sampled, surface)
@@ -210,6 +284,21 @@ pub fn align_between(
     is_converged: refined.is_converged,
     pile: piles.largest(source, refined.best.pairs),
     may_overlap_less: refined.best.pairs.size == least_count < most_count,
+  }
+}
+
+// A range that allows just one number of pairs gives the same answer as that single overlap.
+pub proof fn one_number_is_a_single_overlap(
+  source: [Point],
+  target: [Point],
+  start: Pose,
+  least: F64,
+  most: F64,
+  options: Options,
+) {
+  require (least * F64(source.size)).round() == (most * F64(source.size)).round()
+  claim if align_between(source, target, start, least, most, options) returns ranged {
+    if align(source, target, start, least, options) returns single { identical(ranged, single) }
   }
 }
 
@@ -272,6 +361,18 @@ spec fn is_measurable(point: Point) -> Bool {
 
 spec fn is_usable(source: [Point], target: [Point], start: Pose, overlap: F64) -> Bool {
   can_be_paired(source, target, start) and keeps_a_pair(overlap, source)
+}
+
+spec fn are_in_range(options: Options) -> Bool {
+  0.0 <= options.tolerance <= 1.0
+    and 1e-6 <= options.min_grip <= 1.0
+    and 0.0 <= options.precision <= 1e100
+}
+
+// The score is written out as README.md gives it. A power of 1.5 is a number times its root.
+spec fn stated_score(error: F64, overlap: F64, options: Options) -> F64 {
+  counted = if error < options.precision { options.precision } else { error }
+  counted / (overlap * overlap.sqrt())
 }
 
 spec fn can_be_paired(source: [Point], target: [Point], start: Pose) -> Bool {

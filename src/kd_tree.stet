@@ -26,6 +26,7 @@ pub data Neighbor { index: Size, squared_distance: F64 }
 pub fn squared_distance(a: Point, b: Point) -> F64 {
   // The other claims measure with this function, so it's pinned to Pythagoras.
   claim identical(result, square(a.x - b.x) + square(a.y - b.y) + square(a.z - b.z))
+  claim not result < 0.0
 
   (a - b).length_squared()
 }

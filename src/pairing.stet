@@ -1,8 +1,11 @@
 // Pairs each point with its nearest counterpart, and keeps the closest pairs.
+part ranks
+
 import parallel
+import ./float_order { is_at_most, quotients_keep_order, roots_keep_order, sums_keep_order }
 import ./kd_tree { Tree, is_least, squared_distance }
 import ./pose { Point, Pose }
-import ./scoring { Quota, overlap_of, score_of }
+import ./scoring { Quota, overlap_of, score_of, scores_keep_order }
 
 // This is a prime, so that the probes seldom line up with a grid's columns.
 const probe_stride = 61
@@ -19,8 +22,7 @@ pub data Pairing { pose: Pose, pairs: List<Pair>, error: F64, score: F64 }
 // come first in the source are kept.
 pub fn pair_up(source: [Point], target: Tree, pose: Pose, quota: Quota) -> Pairing {
   require quota.most <= source.size
-  claim identical(result.pose, pose) and quota.least <= result.pairs.size <= quota.most
-  claim are_trimmed(result.pairs, result.error, source, target.points, pose)
+  claim identical(result.pose, pose) and is_best(result, source, target.points, quota)
 
   pairs = closest_pairs(source, target, pose, quota, guess_reach(source, target, pose, quota))
     else closest_pairs(source, target, pose, quota, F64.infinity())
@@ -38,16 +40,20 @@ fn closest_pairs(
   quota: Quota,
   reach: F64,
 ) -> List<Pair>? {
-  require quota.most <= source.size
+  require quota.most <= source.size, not reach < 0.0
   claim if reach == F64.infinity() { result is not none }
   claim if result is some(pairs) {
     quota.least <= pairs.size <= quota.most and are_closest(pairs, source, target.points, pose)
   }
 
+  claim if result is some(pairs) { are_unbeaten(pairs, source, target.points, pose, quota) }
+
   // A point that's out of reach is put at the reach. That flatters just the numbers that would keep
   // it, so a number that wins without it is truly the best.
   var pairs = parallel.filled_by(source.size, index => pair_of(index, source, target, pose, reach))
   parallel.sort_with(edit pairs, is_closer)
+  proof sorted_pairs_flatter(pairs, source, target.points, pose, quota)
+
   count = best_count(pairs, quota)
   pairs.truncate(count)
   if reach < F64.infinity() and not pairs[count - 1].squared_distance < reach { return none }
@@ -55,6 +61,11 @@ fn closest_pairs(
 }
 
 fn pair_of(index: Size, source: [Point], target: Tree, pose: Pose, reach: F64) -> Pair {
+  claim result.source == index
+  claim if not reach < 0.0 { is_within_gap(result, source, target.points, pose) }
+  claim is_nearest(result, source, target.points, pose)
+    or result.squared_distance == reach < F64.infinity()
+
   nearest = target.nearest(pose.apply(source[index]), reach)
   Pair { source: index, target: nearest.index, squared_distance: nearest.squared_distance }
 }
@@ -63,11 +74,23 @@ fn pair_of(index: Size, source: [Point], target: Tree, pose: Pose, reach: F64) -
 // it's the largest.
 fn best_count(pairs: [Pair], quota: Quota) -> Size {
   require quota.most <= pairs.size
+  claim quota.least <= result <= quota.most
+  claim every count in quota.least..quota.most + 1 {
+    not beats(pairs[..count], pairs[..result], pairs.size, quota)
+  }
 
   if quota.least == quota.most { return quota.most }
 
   var best = quota.least, lowest = F64.infinity(), total = 0.0
   for count in 1..quota.most + 1 {
+    invariant identical(total, sum_of_squares(pairs[..count - 1]))
+    invariant quota.least <= best <= quota.most and (best == quota.least or best < count)
+    invariant lowest == F64.infinity() or lowest == score_for(pairs[..best], pairs.size, quota)
+    invariant every earlier in quota.least..count {
+      not score_for(pairs[..earlier], pairs.size, quota) < lowest
+        and if earlier > best { score_for(pairs[..earlier], pairs.size, quota) != lowest }
+    }
+
     total += pairs[count - 1].squared_distance
     if count < quota.least { continue }
     score = score_of((total / F64(count)).sqrt(), overlap_of(count, pairs.size), quota.precision)
@@ -122,6 +145,8 @@ fn root_mean_square(pairs: [Pair]) -> F64 {
 }
 
 spec fn sum_of_squares(pairs: [Pair]) -> F64 {
+  claim not identical(result, -0.0)
+
   last = pairs.last() else return 0.0
   sum_of_squares(pairs[..pairs.size - 1]) + last.squared_distance
 }
@@ -137,7 +162,7 @@ pub spec fn are_trimmed(
   are_closest(pairs, source, target, pose) and identical(error, root_mean_square(pairs))
 }
 
-spec fn are_closest(pairs: [Pair], source: [Point], target: [Point], pose: Pose) -> Bool {
+pub spec fn are_closest(pairs: [Pair], source: [Point], target: [Point], pose: Pose) -> Bool {
   (every pair in pairs { is_nearest(pair, source, target, pose) })
     and are_distinct(pairs)
     and are_closest_first(pairs)
@@ -163,7 +188,7 @@ spec fn are_distinct(pairs: [Pair]) -> Bool {
 
 spec fn are_closest_first(pairs: [Pair]) -> Bool {
   every j in 0..pairs.size {
-    every i in 0..j { not pairs[j].squared_distance < pairs[i].squared_distance }
+    every i in 0..j + 1 { is_no_farther(pairs[i], pairs[j]) }
   }
 }
 
@@ -182,6 +207,8 @@ spec fn none_closer_is_dropped(
 
 spec fn is_no_closer(point: Point, target: [Point], pairs: [Pair]) -> Bool {
   every other in target {
-    every kept in pairs { not squared_distance(point, other) < kept.squared_distance }
+    every kept in pairs {
+      is_at_most(kept.squared_distance, squared_distance(point, other))
+    }
   }
 }

@@ -4,10 +4,12 @@ import random
 import ./contacts
 import ./gliding
 import ./kd_tree { Tree }
-import ./pairing { Pairing, are_trimmed, pair_up }
+import ./pairing {
+  Pair, Pairing, are_closest, error_for, errors_agree, is_best, pair_up, score_for,
+}
 import ./pose { Point, Pose }
 import ./rigid_fit
-import ./scoring { Quota }
+import ./scoring { Quota, score_of, scores_keep_order }
 import ./surface { Surface }
 
 // A search for more pairs than this begins on a sample, which has one in `thinning` of the points.
@@ -40,13 +42,15 @@ pub fn refine(
   limits: Limits,
 ) -> Refined {
   require quota.most <= source.size
-  claim is_genuine(result.best, source, target.tree, quota)
-  claim is_no_worse(result.best, pair_up(source, target.tree, start, quota))
+  claim is_best(result.best, source, target.tree.points, quota)
+  claim improves_on(result.best, start, source, target.tree.points, quota)
   claim if limits.rounds == 0 {
     identical(result.best.pose, start) and not result.is_converged
   }
 
   at_start = pair_up(source, target.tree, start, quota)
+  proof beats_start(at_start, source, target.tree.points, quota)
+
   if quota.most > max_direct_pairs {
     ahead = pair_up(source, target.tree, head_start(source, target, start, quota, limits), quota)
     first = if is_better(ahead, at_start) { ahead } else { at_start }
@@ -71,12 +75,12 @@ pub fn refine(
   if is_better(resettled.best, settled.best) { resettled } else { settled }
 }
 
-// With as many pairs, the error decides, so that the search goes on below the precision.
+// The error breaks a tie between as many pairs, so that the search goes on below the precision.
 fn is_better(a: Pairing, b: Pairing) -> Bool {
-  if a.pairs.size == b.pairs.size { a.error < b.error } else { a.score < b.score }
+  a.score < b.score or (a.score == b.score and a.pairs.size == b.pairs.size and a.error < b.error)
 }
 
-// Whether a round lowered what `is_better` goes by, by no more than this share.
+// Whether a round gained no more than this share. With as many pairs, that goes by the error too.
 fn has_stalled(after: Pairing, before: Pairing, tolerance: F64) -> Bool {
   if after.pairs.size == before.pairs.size {
     after.error >= before.error * (1.0 - tolerance)
@@ -113,8 +117,8 @@ fn sweep(
   quota: Quota,
   limits: Limits,
 ) -> Pairing {
-  proved require is_genuine(first, source, target.tree, quota)
-  claim is_genuine(result, source, target.tree, quota)
+  proved require is_best(first, source, target.tree.points, quota)
+  claim is_best(result, source, target.tree.points, quota)
   claim is_no_worse(result, old first)
 
   run = max(tried.most / trial_pairs, 1)
@@ -161,8 +165,8 @@ fn settle(
   quota: Quota,
   limits: Limits,
 ) -> Refined {
-  proved require is_genuine(first, source, target, quota)
-  claim is_genuine(result.best, source, target, quota)
+  proved require is_best(first, source, target.points, quota)
+  claim is_best(result.best, source, target.points, quota)
   claim is_no_worse(result.best, old first)
   claim if limits.rounds == 0 {
     identical(result.best, old first) and not result.is_converged
@@ -197,8 +201,8 @@ fn glide(
   quota: Quota,
   rounds: Size,
 ) -> Pairing {
-  proved require is_genuine(first, source, target.tree, quota)
-  claim is_genuine(result, source, target.tree, quota)
+  proved require is_best(first, source, target.tree.points, quota)
+  claim is_best(result, source, target.tree.points, quota)
   claim if rounds == 0 { identical(result, old first) }
 
   var current = first
@@ -215,14 +219,77 @@ fn glide(
   current
 }
 
-// The pairs and the error are those of the pairing's own pose, and not left over from another
-// round.
-pub spec fn is_genuine(pairing: Pairing, source: [Point], target: Tree, quota: Quota) -> Bool {
-  quota.least <= pairing.pairs.size <= quota.most <= source.size
-    and are_trimmed(pairing.pairs, pairing.error, source, target.points, pairing.pose)
-    and identical(pairing, pair_up(source, target, pairing.pose, quota))
+spec fn is_no_worse(after: Pairing, before: Pairing) -> Bool {
+  identical(after, before) or is_better(after, before)
 }
 
-pub spec fn is_no_worse(after: Pairing, before: Pairing) -> Bool {
-  identical(after, before) or is_better(after, before)
+// No allowed number of pairs scores better at the start. And unless the pose is the start, its
+// error is lower than the start's with as many pairs.
+pub spec fn improves_on(
+  found: Pairing,
+  start: Pose,
+  source: [Point],
+  target: [Point],
+  quota: Quota,
+) -> Bool {
+  every rival: List<Pair> {
+    if quota.least <= rival.size <= quota.most and are_closest(rival, source, target, start) {
+      not score_for(rival, source.size, quota) < found.score
+        and if rival.size == found.pairs.size and not identical(found.pose, start) {
+          has_lower_error(found, rival, quota)
+        }
+    }
+  }
+}
+
+// The proofs don't rule out a NaN, which another number of pairs could leave out.
+spec fn has_lower_error(found: Pairing, rival: [Pair], quota: Quota) -> Bool {
+  found.error < error_for(rival) or (error_for(rival).is_nan() and quota.least < quota.most)
+}
+
+// The search only compares with the start's best number of pairs, which is enough.
+proof fn beats_start(start: Pairing, source: [Point], target: [Point], quota: Quota) {
+  require is_best(start, source, target, quota), source.size <= 1 << 48
+  claim every found: Pairing {
+    if is_best(found, source, target, quota) and is_no_worse(found, start) {
+      improves_on(found, start.pose, source, target, quota)
+    }
+  } by {
+    prove every rival: List<Pair> {
+      if is_better(found, start)
+          and rival.size == found.pairs.size
+          and are_closest(rival, source, target, start.pose) {
+        has_lower_error(found, rival, quota)
+      }
+    } by {
+      errors_agree(start.pairs, source, target, start.pose)
+      beats_rival(found, start, rival, source.size, quota)
+    }
+  }
+}
+
+proof fn beats_rival(found: Pairing, start: Pairing, rival: [Pair], size: Int, quota: Quota) {
+  require is_better(found, start),
+    rival.size == found.pairs.size,
+    1 <= rival.size <= size <= 1 << 48
+  require identical(
+    found.score,
+    score_of(found.error, F64(rival.size) / F64(size), quota.precision),
+  )
+  require not score_for(rival, size, quota) < start.score
+  require if rival.size == start.pairs.size {
+    identical(error_for(rival), start.error)
+      and identical(score_for(rival, size, quota), start.score)
+  } else {
+    quota.least < quota.most
+  }
+
+  claim has_lower_error(found, rival, quota)
+
+  prove not found.score.is_nan() and not start.score.is_nan()
+
+  if error_for(rival) <= found.error {
+    prove not error_for(rival) < 0.0
+    scores_keep_order(error_for(rival), found.error, rival.size, size, quota.precision)
+  }
 }
