@@ -46,6 +46,7 @@ spec fn is_no_farther(a: Pair, b: Pair) -> Bool {
   is_at_most(a.squared_distance, b.squared_distance)
 }
 
+// Both lists are sorted, and the floor leaves out no point that's closer than one of its own.
 spec fn is_floor(floor: [Pair], pairs: [Pair]) -> Bool {
   pairs.size <= floor.size
     and are_closest_first(floor)
@@ -121,6 +122,7 @@ spec fn is_within_gap(pair: Pair, source: [Point], target: [Point], pose: Pose) 
     and is_least(pair.squared_distance, pose.apply(source[pair.source]), target)
 }
 
+// Cutting distances short at a reach can only lower a score.
 proof fn sorted_pairs_flatter(
   all: [Pair],
   source: [Point],
@@ -139,7 +141,6 @@ proof fn sorted_pairs_flatter(
       is_at_most(score_for(all[..rival.size], all.size, quota), score_for(rival, all.size, quota))
     }
   } by {
-    prove every pair in rival { accounts_for(all, pair) }
     score_is_no_higher(all, rival, quota)
   }
 }
@@ -163,6 +164,7 @@ pub proof fn errors_agree(pairs: [Pair], source: [Point], target: [Point], pose:
       identical(sum_of_squares(other), sum_of_squares(pairs))
     }
   } by {
+    // Neither sum is higher than the other.
     closest_are_floor(pairs, other, source, target, pose)
     closest_are_floor(other, pairs, source, target, pose)
     sum_is_no_higher(pairs, other, pairs.size)

@@ -286,10 +286,7 @@ proof fn beats_rival(found: Pairing, start: Pairing, rival: [Pair], size: Int, q
 
   claim has_lower_error(found, rival, quota)
 
-  prove not found.score.is_nan() and not start.score.is_nan()
-
   if error_for(rival) <= found.error {
-    prove not error_for(rival) < 0.0
     scores_keep_order(error_for(rival), found.error, rival.size, size, quota.precision)
   }
 }

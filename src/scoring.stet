@@ -27,7 +27,6 @@ pub proof fn scores_keep_order(low: F64, high: F64, count: Int, size: Int, preci
   spec overlap = F64(count) / F64(size)
   claim is_at_most(score_of(low, overlap, precision), score_of(high, overlap, precision))
 
-  prove 1e-15 <= overlap <= 2.0
   quotients_keep_order(
     if low < precision { precision } else { low },
     if high < precision { precision } else { high },
@@ -50,6 +49,5 @@ proof fn rounds_to(near: F64, whole: Int) {
   claim near.round() == F64(whole)
 
   prove 0.5 <= near <= 1e15
-  prove (near.round() - F64(whole)).abs() <= 0.9
   prove near.round().to_int() is some(rounded) and F64(rounded) == near.round() and rounded == whole
 }
