@@ -53,7 +53,15 @@ pub fn refine(
 
   if quota.most > max_direct_pairs {
     ahead = pair_up(source, target.tree, head_start(source, target, start, quota, limits), quota)
-    first = if is_better(ahead, at_start) { ahead } else { at_start }
+    var first = if is_better(ahead, at_start) { ahead } else { at_start }
+
+    // The trial that wins has fitted some of its sample's noise, and settling can take many slow
+    // rounds to creep back from there.
+    if quota.least < quota.most {
+      glided = glide(source, target, first, quota, min(1, limits.rounds))
+      if is_better(glided, first) { first = glided }
+    }
+
     return settle(source, target.tree, first, quota, limits)
   }
 
