@@ -170,8 +170,13 @@ fn expect_finite_answer(seed: u32, from: Kind, to: Kind) {
   })
 
   start = Pose { shift: random_point(edit rng) * sizes[rng.below(6)] }
-  found = icp.align(clouds[0], clouds[1], start, 0.5 + 0.5 * rng.float())
-  expect found.error.is_finite() and found.pose.shift.is_finite()
+  overlap = 0.5 + 0.5 * rng.float()
+  expect_finite(icp.align(clouds[0], clouds[1], start, overlap))
+  expect_finite(icp.align_between(clouds[0], clouds[1], start, overlap, 1.0))
+}
+
+fn expect_finite(found: Alignment) {
+  expect found.error.is_finite() and found.score.is_finite() and found.pose.shift.is_finite()
   for motion in found.free_motions {
     expect match motion {
       :slide(slide) => slide.direction.length().is_near(1.0, 1e-9)
