@@ -1,8 +1,8 @@
 # icp
 A Stet package that finds the rotation and shift that lay one 3D point cloud over another, by
 trimmed iterative closest points. The clouds needn't share any sample points, and may overlap only
-in part. It warns when the data can't determine the pose, as when a wall could slide or a pipe could
-turn.
+in part, by a share that you give or that it finds. It warns when the data can't determine the pose,
+as when a wall could slide or a pipe could turn.
 
 Add it to a program with `stet add DIR scans/icp`, where DIR is this folder.
 
@@ -43,7 +43,7 @@ demo/main.stet aligns noisy scans that partly overlap, and shows a warning. Buil
 - **`overlap`** is the share of the source that has a counterpart, over 0 and up to 1. Put it a
   little under the truth. If it's too high, points with no counterpart drag the pose off, and if
   it's far too low, the search is slow and may not converge. At one and a half times the truth, a
-  free motion is now and then lost too.
+  free motion is now and then lost too. If you don't know it, give a range (see below).
 - **Leave out placeholders,** such as the (0, 0, 0) that some scanners give for a missed ray. Those
   of the two clouds pair up, and many of them can pin the pose near the start. The warning tells
   you of that if they make a pile (see below).
@@ -53,21 +53,89 @@ demo/main.stet aligns noisy scans that partly overlap, and shows a warning. Buil
 | `pose` | A `rotation` and then a `shift`. It has `apply`, `then` and `inverse`. |
 | `pairs` | The kept pairs, closest first. Each has a `source` index, a `target` index and a `distance()`. |
 | `error` | The root mean square distance of those pairs. `trimmed_error` gives it for any other pose. |
+| `overlap` | The share of the source's points that are in those pairs. |
+| `score` | The error weighed against the overlap, so that different overlaps compare (see below). Lower is better. |
 | `free_motions` | Each `:slide` or `:turn` that the kept pairs can't determine. A plane has three, a sphere three, a cylinder two and a cone one. |
-| `is_converged` | False if the error was still falling when the rounds ran out. |
+| `is_converged` | False if the score, or the error of as many pairs, was still falling when the rounds ran out. |
 | `pile` | A `point` of the source that many of the kept pairs have, and its `size` in pairs. It's none if there's no such point. |
-| `warning()` | The last three in words, or none if there's nothing to warn of. Check it before you use the pose. |
+| `may_overlap_less` | True if a range allowed several numbers of pairs, and the lowest won. |
+| `warning()` | The last four in words, or none if there's nothing to warn of. Check it before you use the pose. |
 
 | Option | Default | What it sets |
 |-|-|-|
 | `max_iterations` | 200 | The most rounds in each stage of the search. |
-| `tolerance` | 1e-5 | A stage ends once a round lowers the error by no more than this share. |
+| `tolerance` | 1e-5 | A stage ends once a round lowers the error by no more than this share. If the round changed the number of pairs, it goes by the score. |
 | `min_grip` | 0.12 | A motion is free if less than this share of it goes across the surface. Lower it for clean scans of gentle slopes, and raise it for very noisy or sparse ones. The limits below are for the default, and at 0.05 or less a curved shape or a corner now and then loses a motion. |
+| `precision` | 1e-6 | In the score, an error under this counts as this. It's a length, from 0 to 1e100. |
 
 A point is a `vectors.Vec3<F64>`. A `Rotation` comes from `identity`, `about`, `from_quaternion` or
 `from_matrix`, and its `quaternion` and `matrix` are those of extra/space. `align` fails with a
 `Problem` for an empty cloud, a coordinate that isn't a number within ±1e100, an overlap that keeps
 no pair, or an overlap or option that's out of range.
+
+## Finding the overlap
+`align_between(source, target, start, least, most, options)` finds the overlap along with the pose.
+**Begin with a range of 0.3 to 1.**
+
+```stet
+import scans/icp { Point, Pose }
+import vectors { vec3 }
+
+// Returns 81 by 81 points of bumpy ground, over 2 m from this x.
+fn ground(from: F64) -> List<Point> {
+  List.filled_by(81 * 81, i => {
+    (x, y) = (from + F64(i / 81) / 40.0, F64(i % 81) / 40.0 - 1.0)
+    vec3(x, y, 0.2 * (5.0 * x).sin() * (4.0 * y + 0.5).cos() + 0.15 * (4.0 * y + 3.0 * x).sin())
+  })
+}
+
+fn main() {
+  source = ground(0.0).map(point => point - vec3(0.06, 0.04, 0.0))
+  found = icp.align_between(source, ground(-1.0), Pose {}, 0.3, 1.0)
+  if found.warning() is some(warning) { Console.print(warning) }
+
+  Console.print("shifted by {found.pose.shift.x.to_fixed(3)} and {found.pose.shift.y.to_fixed(3)}")
+  Console.print("kept {found.pairs.size} pairs, an overlap of {found.overlap.to_fixed(3)}")
+}
+```
+```text
+shifted by 0.060 and 0.040
+kept 3321 pairs, an overlap of 0.506
+```
+
+Each end is rounded to a number of pairs, and those two and all between them are allowed. An end is
+refused where a single overlap would be, and so is a least that's over the most.
+
+**The score for keeping the closest k of n points is their error, divided by (k / n) to the power
+1.5. You get the allowed number with the lowest score at the pose that you get,** and the largest of
+any that tie. An error under `precision` counts as the precision there, so that rounding doesn't
+choose among exact matches. Keep it under your scans' noise, since pairs are added for free until
+their error reaches it.
+
+If the range allows several numbers and the lowest wins, the warning says that the clouds may
+overlap less. There's no such warning for the highest.
+
+From rough starts, a range of 0.3 to 1 found the pose about as often as the right overlap did. But
+**the score can prefer a wrong pose,** and nothing checks for that. It happens if:
+- **The least is far over the truth.** The lowest number needn't win then, so there may be no
+  warning.
+- **A free motion lets one scan slide further onto the other.** The motion is warned of, and the
+  overlap is too high. Slopes that only just hold can do the same.
+- **The overlap is small.** The table has how many of 30 trials were right to within 3 cm, on the
+  ground above, with a range of 0.03 to 1 and a start that was 6 degrees and about 10 cm off. On
+  gentler hills, a sparse scan was never right at 0.2, and seldom with the right single overlap.
+
+| The scans | 0.05 | 0.1 | 0.15 | 0.2 |
+|-|-|-|-|-|
+| Share their points exactly | 30 | 30 | 30 | 30 |
+| Are grids of 64 and 81 on a side | 0 | 0 | 17 | 30 |
+| Have 20,000 random points, with 2 mm of noise | 0 | 0 | 19 | 30 |
+
+The free motions are those of the kept pairs, as for a single overlap of that size. **Where two
+scans' lines don't coincide, the score can drop the points that would hold the pose,** and keep only
+what matches closely, such as a corridor's end wall. The warning then has motions that the whole
+scan wouldn't, as it did for about one drawn shape in lines in 20. If you know that such scans
+overlap more than was found, raise the least.
 
 ## Scans in lines
 A profile scanner records a surface as lines with wide gaps between them. Points alone can't always
@@ -157,35 +225,51 @@ A free motion can still be lost if a step is over about a sixtieth of the shape'
 if the terraces are no longer flat and parallel, as when they've been smoothed, or views from
 several places have been merged.
 
+Perfectly flat sections count as layers too. So a source that has only a corridor's end wall, or
+keeps only that, can lose the slides along the wall.
+
 ## How it works
 Each round pairs the points through a k-d tree, keeps the closest pairs, and solves for the best
 rigid motion. That can get caught between the target's samples, so the points are then allowed to
 glide along its surface, and the better outcome wins. A large source is first aligned by a sample.
 Two scans of a million points take about 1.5 seconds on four cores (test/large_scans.stet).
 
+With a range, each round keeps the number of pairs that scores best. That alone can trim away the
+walls that would correct the pose. So the search first tries twelve fixed overlaps across the range
+on a small sample, then twelve just above the winner's, and goes on from the best. A million points
+took up to about three times as long as with the right single overlap, and usually under twice. The
+exception was an exact overlap of half a percent, which took 1.4 seconds in place of 0.2.
+
 ## What's proved
 These hold for every call that returns, with floating-point rounding taken into account.
 - Every rotation's matrix is orthonormal with a determinant of 1, to within 1e-12, so it neither
   mirrors nor scales. Its quaternion has a length of 1 and gives that matrix. A pose moves a point
   by that matrix and its shift, and by nothing else.
-- The pose is the start itself, or its trimmed error is lower than the start's. The error and the
-  pairs are those of the pose that's returned.
-- The error, from `align` or `trimmed_error`, is the root mean square of the closest pairs'
+- The overlap is that of the pairs. At that overlap, the pose is the start itself, or its trimmed
+  error is lower than the start's. The error, the score and the pairs are those of the pose that's
+  returned.
+- The error, in a result or from `trimmed_error`, is the root mean square of the closest pairs'
   distances, and a squared distance is the sum of the squared differences in x, y and z.
-- The number of pairs is the overlap times the source's size, rounded, and no point of the source is
-  in two of them.
+- The number of pairs is the overlap times the source's size, rounded, or one that the range allows.
+  No point of the source is in two of them.
+- No number that the range allows scores better, at the pose or at the start, and no higher one ties
+  at the pose.
+- A range that allows one number gives the same result as that single overlap. `may_overlap_less` is
+  true just if it allows several and the lowest is kept.
 - Each kept point is paired with a nearest point of the target, and no dropped point is closer to
   the target than a kept one.
 - With `max_iterations` of 0, the pose is the start, and doesn't count as converged.
-- `align` refuses just the input that's listed above (a start's shift counts as a coordinate).
+- `align` and `align_between` refuse just the input that's listed above (a start's shift counts as a
+  coordinate).
 - `pile` is given just if the rule for placeholders says so, with the right point and size.
-- `warning()` is none just if there's no free motion, the search converged, and no one point of the
-  source makes a pile of that size.
+- `warning()` is none just if there's no free motion, the search converged, `may_overlap_less` is
+  false, and no one point of the source makes a pile of that size.
 
 ## What's only tested
-- That the search finds the right pose, and when it counts as converged. Returning the start would
-  satisfy the proofs, so it's tested on made-up scans with noise, outliers, partial overlap, regular
-  grids and a tripod's uneven density. It hasn't been tried on a real scanner's data.
+- That the search finds the right pose and overlap, and when it counts as converged. Returning the
+  start would satisfy the proofs, so it's tested on made-up scans with noise, outliers, partial
+  overlap, regular grids and a tripod's uneven density. It hasn't been tried on a real scanner's
+  data.
 - Which motions are free. That's an estimate, tested on drawn scans of eleven shapes, and of ten of
   them in lines or with strays. It's also tested on drawn corridors, on six sites as a tripod and a
   spinning scanner see them, at the edges of the limits for lines, with lines that don't coincide,
@@ -198,4 +282,5 @@ These hold for every call that returns, with floating-point rounding taken into 
 - That the answer is the same on any number of cores. test/any_cores.stet compares all of the
   machine's with three, two and one.
 - That every call returns, and that its numbers are finite, from coordinates of 1e-320 to 1e98.
+  The proofs about a range leave out any comparison with an error that isn't a number.
   Indexes and the like that aren't proved are checked at run time, and would panic.
