@@ -1,12 +1,11 @@
 # Notes
 
 ## Open question
-**Should points that the score drops from between scan lines still hold the pose?** Where two scans'
-lines don't coincide, the score can keep only what matches closely, such as a corridor's end wall
-without its sections. The free motions are those of the kept pairs, just as for that single overlap,
-so a shape that fixes the pose is then warned of. Rule 7 is read as being about the kept pairs.
-Letting dropped points hold would lift that warning, but would call a pose certain because of points
-that it wasn't fitted to.
+**May staying on slides give a worse fit than the start?** Shifting back can raise the error or the
+score over the start's, as when a start that's slightly turned lies closer to the target's scan lines
+than a straight one. Rules 2 and 9 forbid that, so on just those inputs the pose is the start itself.
+That keeps rule 11 too, but gives up the rotation and the rest of the shift that the search found.
+To get the shifted pose every time, rules 2 and 9 would need an exception.
 
 ## Rules that must always hold
 1. My cloud is only ever turned and shifted. It's never mirrored, stretched or shrunk.
@@ -20,14 +19,19 @@ that it wasn't fitted to.
 6. If my surface could slide or turn, I'm told of that motion, within the limits that README.md
    gives. That's so whether it was scanned evenly or in lines, and despite strays, repeated points,
    rounded depths or too high an overlap.
-7. A shape that fixes the pose gets no warning merely for being scanned in lines, whether or not the
-   two scans' lines coincide, within those same limits.
+7. If the pairs that the search kept fix the pose, I get no warning merely because they were scanned
+   in lines, whether or not the two scans' lines coincide, within those same limits. Points that the
+   search dropped hold nothing.
 8. I get no warning only if there's no free motion, the search converged, no one point of my source
    has 20 or more of the kept pairs and over a twentieth of them, and my number of pairs isn't the
    lowest of several that my range allows.
 9. No number that my range allows scores better than my result, either at the pose that I get or at
    my start. Of those that tie at my pose, I get the largest.
 10. A range that allows just one number gives the same answer as that single overlap.
+11. With `stay_on_slides`, the middle ends as far along each free slide as my start puts it, up to
+    rounding. The middle is the mean of the source points that I'd have kept without the option,
+    counting each pair once.
+12. With no free slide, `stay_on_slides` changes nothing in my result.
 
 ## Other rules that a user would notice
 - The number of pairs is the overlap's share of the source, rounded to the nearest whole number,
@@ -42,6 +46,7 @@ that it wasn't fitted to.
 - The same input always gives the same answer, on any number of cores.
 - With `max_iterations` of 0, the start comes back unchanged, with its pairs and free motions, and
   counts as not converged.
+- With `stay_on_slides`, a shifted pose that fits exactly as well as the start wins over it.
 - Free motions are judged from the target's surface at up to 1,000 of the kept pairs. A feature that
   holds only a percent or so of them doesn't lift the warning.
 - A kept point that's more than a few of the target's spacings from its partner holds nothing,
@@ -57,8 +62,8 @@ that it wasn't fitted to.
 - Rows of lines count as a surface only if they have a third or more of the kept points that are on
   lines. Otherwise the points on all the lines hold as on wires.
 - A strip or a pipe that's only about ten points across can count as a line.
-- The rule for scan lines only affects the free motions. The pose still has the least error that was
-  found, which tends to put the source's lines on top of the target's.
+- The rule for scan lines only affects the free motions. The search still goes for the least error,
+  which tends to put the source's lines on top of the target's.
 - The rule for strays only affects the free motions too. Something solid needs 24 of the judged
   pairs to count, and patches that are under 0.8 times as wide as a typical one on the surface.
 - A target of under about 12 points counts as landmarks that hold in every direction, unless they
