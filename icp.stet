@@ -11,6 +11,7 @@ import ./src/pose
 import ./src/refining
 import ./src/scan_lines
 import ./src/scoring { Quota, overlap_of }
+import ./src/staying
 import ./src/strays
 import ./src/surface { Surface }
 
@@ -40,6 +41,9 @@ pub data Options {
   // In the score, an error under this counts as this, so that rounding doesn't choose among exact
   // matches.
   precision: F64 = 1e-6,
+  // Shifts the pose back along each free slide, until the middle of the kept points is as far along
+  // it as the start puts it.
+  stay_on_slides: Bool = false,
 }
 
 pub data Alignment {
@@ -53,7 +57,7 @@ pub data Alignment {
   overlap: F64,
   // The error, or the precision if that's more, over the overlap to the power 1.5. Lower is better.
   score: F64,
-  // The motions that the kept pairs can't determine. Along these, the pose is only a guess.
+  // The motions that the search's pairs can't determine. Along these, the pose is only a guess.
   free_motions: List<FreeMotion>,
   is_converged: Bool,
   // The source point that the most pairs have, if that's 20 or more and over a twentieth of them.
@@ -274,16 +278,22 @@ pub fn align_between(
   // The lines are bridged last, since sifting can take a section's own plane for a face.
   sifted = strays.sift(touching, surface)
   free_motions = freedom.free_motions(scan_lines.bridge(sifted, surface, lines), options.min_grip)
+  best = if options.stay_on_slides {
+    staying.stay(source, surface.tree, start, refined.best, free_motions, quota)
+  } else {
+    refined.best
+  }
+
   Alignment {
-    pose: refined.best.pose,
-    pairs: refined.best.pairs,
-    error: refined.best.error,
-    overlap: overlap_of(refined.best.pairs.size, source.size),
-    score: refined.best.score,
+    pose: best.pose,
+    pairs: best.pairs,
+    error: best.error,
+    overlap: overlap_of(best.pairs.size, source.size),
+    score: best.score,
     free_motions,
     is_converged: refined.is_converged,
-    pile: piles.largest(source, refined.best.pairs),
-    may_overlap_less: refined.best.pairs.size == least_count < most_count,
+    pile: piles.largest(source, best.pairs),
+    may_overlap_less: best.pairs.size == least_count < most_count,
   }
 }
 

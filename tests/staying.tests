@@ -1,0 +1,99 @@
+// Tests of staying at the start along a free slide.
+import icp { Alignment, Options, Point, Pose, Rotation }
+import vectors { vec3 }
+import ./cross_sections { is_slide_along_x, sections }
+import ./shapes { disagreement, grid, moved }
+
+const staying = Options { stay_on_slides: true }
+
+fn corridor() -> List<Point> { sections(20, 0.5) }
+fn short_corridor() -> List<Point> { sections(15, 0.5) }
+fn shift_of(x: F64, y: F64, z: F64) -> Pose { Pose { shift: vec3(x, y, z) } }
+
+fn is_at(found: Alignment, pose: Pose, source: [Point]) -> Bool {
+  disagreement(found.pose, pose, source) < 0.001
+}
+
+test "a corridor stays where the start put it along its length, and is still warned of" {
+  found = icp.align(corridor(), corridor(), shift_of(0.2, 0.1, 0.05), 1.0, staying)
+  expect is_at(found, shift_of(0.2, 0.0, 0.0), corridor())
+  expect found.pairs.size == 20_800 and (found.error - 0.2).abs() < 0.001
+  expect found.free_motions is [slide] and is_slide_along_x(slide)
+  expect found.warning() is some(text) and text.contains("it can slide along")
+}
+
+test "the option is off by default" {
+  expect is_at(
+    icp.align(corridor(), corridor(), shift_of(0.2, 0.1, 0.05), 1.0),
+    Pose {},
+    corridor(),
+  )
+}
+
+test "with no rounds, staying gives the start" {
+  start = shift_of(0.2, 0.1, 0.05)
+  found = icp.align(corridor(), corridor(), start, 1.0, Options { ..staying, max_iterations: 0 })
+  expect found.pose == start
+  expect found == icp.align(corridor(), corridor(), start, 1.0, Options { max_iterations: 0 })
+}
+
+test "a source that goes on past the target isn't dragged onto it" {
+  // Without the option, two shifts have the same error, and the points' order picks one.
+  (is_sorted, drag) = each((true, -1.075), (false, -1.425))
+  var source = corridor()
+  if is_sorted { source.sort_by(point => (point.x, point.y, point.z)) }
+
+  start = shift_of(0.0, 0.1, 0.05)
+  expect is_at(icp.align(source, short_corridor(), start, 1.0, staying), Pose {}, source)
+  expect is_at(icp.align(source, short_corridor(), start, 1.0), shift_of(drag, 0.0, 0.0), source)
+}
+
+test "the slide may run any way, and be far from the origin" {
+  rotation = Rotation.about(vec3(0.0, 0.0, 1.0), 30.0.to_radians())
+  place = Pose { rotation, shift: vec3(100.0, 200.0, 0.0) }
+  start = shift_of(0.2, 0.1, 0.05).then(place)
+  found = icp.align(corridor(), moved(corridor(), place), start, 1.0, staying)
+  expect is_at(found, Pose { rotation, shift: vec3(100.1732, 200.1, 0.0) }, corridor())
+}
+
+// Its points are 5 cm apart, and its x and y go from 0 to `width`.
+fn floor(width: Size) -> List<Point> {
+  grid(20 * width, (u, v) => vec3(u + 1.0, v + 1.0, 0.0) * (F64(width) / 2.0))
+}
+
+test "a floor stays along both of its slides" {
+  start = shift_of(1.01, 1.02, 0.1)
+  found = icp.align(floor(2), floor(4), start, 1.0, staying)
+  expect is_at(found, shift_of(1.01, 1.02, 0.0), floor(2))
+  expect found.free_motions is [:slide(_), :slide(_), :turn(_)]
+  expect is_at(icp.align(floor(2), floor(4), start, 1.0), shift_of(1.0, 1.0, 0.0), floor(2))
+}
+
+test "it's the middle of the kept points that stays, and not the origin or the whole source's" {
+  source = corridor() + List.filled(200, vec3(4.75, 0.0, 50.0))
+  start = Pose { rotation: Rotation.about(vec3(0.0, 1.0, 0.0), 0.02), shift: vec3(0.1, 0.0, 0.0) }
+  found = icp.align(source, corridor(), start, 20_800.0 / 21_000.0, staying)
+  expect is_at(found, shift_of(0.127, 0.0, 0.0), source)
+}
+
+test "a range keeps the number of pairs that's best where the source stays" {
+  start = shift_of(0.05, 0.1, 0.1)
+  found = icp.align_between(corridor(), short_corridor(), start, 0.3, 1.0, staying)
+  expect is_at(found, shift_of(0.05, 0.0, 0.0), corridor())
+  expect found.pairs.size == 15_600 and found.overlap == 0.75
+}
+
+// The ground of README.md's example.
+fn ground(from: F64) -> List<Point> {
+  List.filled_by(81 * 81, i => {
+    (x, y) = (from + F64(i / 81) / 40.0, F64(i % 81) / 40.0 - 1.0)
+    vec3(x, y, 0.2 * (5.0 * x).sin() * (4.0 * y + 0.5).cos() + 0.15 * (4.0 * y + 3.0 * x).sin())
+  })
+}
+
+test "with no free slide, the option changes nothing" {
+  source = moved(ground(0.0), shift_of(-0.06, -0.04, 0.0))
+  found = icp.align_between(source, ground(-1.0), Pose {}, 0.3, 1.0, staying)
+  expect found.pairs.size == 3321 and found.free_motions.is_empty()
+  expect found == icp.align_between(source, ground(-1.0), Pose {}, 0.3, 1.0)
+}
