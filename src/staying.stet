@@ -7,6 +7,7 @@ import ./rigid_fit { centroid }
 import ./scoring { Quota }
 
 // Returns the pairing at the pose that was found, once that's been shifted back along its slides.
+// No answer may fit worse than the start, so if that one would, this returns the start's.
 pub fn stay(
   source: [Point],
   target: Tree,
@@ -17,7 +18,14 @@ pub fn stay(
 ) -> Pairing {
   if found.pose == start or not free_motions.any(motion => motion is :slide(_)) { return found }
 
-  pair_up(source, target, shifted_back(source, start, found, free_motions), quota)
+  shifted = pair_up(source, target, shifted_back(source, start, found, free_motions), quota)
+  at_start = pair_up(source, target, start, quota)
+  if at_start.score < shifted.score { return at_start }
+  if shifted.score < at_start.score { return shifted }
+
+  // Scores can tie although the errors differ, as they do under the precision.
+  as_many = pair_up(source, target, start, Quota.exactly(shifted.pairs.size))
+  if as_many.error < shifted.error { at_start } else { shifted }
 }
 
 // Puts the middle of the kept points as far along each slide as the start does. The slides are at

@@ -111,6 +111,17 @@ test "the rules hold for a range that's first tried on a sample, even if its lea
   check_range(source, target, nudge(edit rng, 0.2), each(1, 8500), 8501, options)
 }
 
+test "the rules hold when staying on slides" (seed: u32, from: Kind, to: Kind, rounds: u8) {
+  var rng = random.new(seed)
+  (source, target) = (cloud(edit rng, from), cloud(edit rng, to))
+  start = if rng.chance(0.5) { nudge(edit rng, 0.1) } else { random_pose(edit rng) }
+  most = 1 + rng.below(source.size)
+  least = if rng.chance(0.5) { most } else { 1 + rng.below(most) }
+  precision = [0.0, 1e-6, 0.5, 1e100][rng.below(4)]
+  options = Options { max_iterations: rounds, precision, stay_on_slides: true }
+  check_range(source, target, start, least, most, options)
+}
+
 // Aligns the clouds with a range of numbers of pairs, and checks each against the plain version.
 fn check_range(
   source: [Point],

@@ -83,6 +83,38 @@ test "a range keeps the number of pairs that's best where the source stays" {
   expect found.pairs.size == 15_600 and found.overlap == 0.75
 }
 
+// A start that's a little askew, and leaves the corridor's middle 24 cm along from where it was.
+fn askew() -> Pose {
+  rotation = Rotation.about(vec3(0.0, 0.0, 1.0), 0.02)
+  Pose { rotation, shift: vec3(4.99, 0.0, 0.0) - rotation.apply(vec3(4.75, 0.0, 0.0)) }
+}
+
+test "the start itself is given if it has a lower error than the shifted pose" {
+  at_start = icp.trimmed_error(corridor(), corridor(), askew(), 1.0)
+  expect at_start < icp.trimmed_error(corridor(), corridor(), shift_of(0.24, 0.0, 0.0), 1.0)
+
+  // Under a coarse precision, the two poses have the same score.
+  options = Options { ..staying, precision: each(1e-6, 1.0) }
+  found = icp.align(corridor(), corridor(), askew(), 1.0, options)
+  expect found.pose == askew() and found.error == at_start
+  expect found.is_converged and found.free_motions is [slide] and is_slide_along_x(slide)
+}
+
+test "the start itself is given if another number of pairs scores better there" {
+  // The start lays the small patch exactly on the target, and the search lays the floor on it.
+  patch = grid(19, (u, v) => vec3(0.955, 0.975, -0.2) + vec3(u, v, 0.0) * 0.475)
+  (source, start) = (floor(2) + patch, shift_of(0.02, 0.0, 0.2))
+  free = icp.align_between(source, floor(4), start, 0.1, 1.0)
+  expect is_at(free, Pose {}, source) and free.pairs.size == floor(2).size
+
+  // With the floor's number of pairs, the shifted pose would have the lower error.
+  shifted = icp.trimmed_error(source, floor(4), shift_of(0.02, 0.0, 0.0), free.overlap)
+  expect shifted < icp.trimmed_error(source, floor(4), start, free.overlap)
+
+  found = icp.align_between(source, floor(4), start, 0.1, 1.0, staying)
+  expect found.pose == start and found.pairs.size == patch.size
+}
+
 // The ground of README.md's example.
 fn ground(from: F64) -> List<Point> {
   List.filled_by(81 * 81, i => {
