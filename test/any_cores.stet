@@ -1,6 +1,6 @@
 // Aligns the same clouds on ever fewer cores, and checks that no number in any answer changes.
 import cores
-import icp { Alignment, Point, Pose, Rotation }
+import icp { Alignment, Options, Point, Pose, Rotation }
 import math { tau }
 import random { Rng }
 import vectors { vec3 }
@@ -40,6 +40,7 @@ fn answers() -> List<Alignment> {
     icp.align(tunnel(edit rng), tunnel(edit rng), rough, 0.9),
     icp.align(lattice(edit rng), lattice(edit rng), Pose {}, 0.9),
     icp.align_between(hills(edit rng), hills(edit rng), rough, 0.3, 1.0),
+    icp.align(tunnel(edit rng), tunnel(edit rng), rough, 0.9, Options { stay_on_slides: true }),
   ]
 }
 

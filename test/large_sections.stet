@@ -1,6 +1,6 @@
-// Aligns two scans of a tunnel in a million points of cross-sections, and prints how long that
-// took.
-import icp { Point, Pose }
+// Aligns two scans of a tunnel in a million points of cross-sections, with and without staying
+// on its slide, and prints how long each took.
+import icp { Alignment, Options, Point, Pose }
 import math { tau }
 import vectors { vec3 }
 
@@ -14,10 +14,24 @@ fn scan(first: F64) -> List<Point> {
 
 fn main() -> u8 {
   (source, target) = (scan(0.2), scan(0.0))
+  free = timed(source, target, Pose {}, Options {})
+  if free.free_motions is not [:slide(_), :turn(_)] { return 1 }
+
+  // The start is right along the tunnel, and off across it.
+  start = Pose { shift: vec3(0.0, 0.1, 0.05) }
+  stayed = timed(source, target, start, Options { stay_on_slides: true })
+  if stayed.free_motions is [:slide(_), :turn(_)] and stayed.pose.shift.length() < 0.001 {
+    0
+  } else {
+    1
+  }
+}
+
+fn timed(source: [Point], target: [Point], start: Pose, options: Options) -> Alignment {
   began = Clock.monotonic()
-  found = icp.align(source, target, Pose {}, 0.9)
+  found = icp.align(source, target, start, 0.9, options)
   elapsed = Clock.monotonic() - began
 
   Console.print("{source.size} points in {elapsed.ms()} ms: {found.warning() else "no warning"}")
-  if found.free_motions is [:slide(_), :turn(_)] { 0 } else { 1 }
+  found
 }

@@ -2,9 +2,10 @@
 import icp { Alignment, Options, Point, Pose }
 import random
 import vectors { vec3 }
+import ./forms { Form }
 import ./plain
 import ./shapes {
-  disagreement, grid, hills, lattice_point, moved, nudge, random_point, random_pose, scan,
+  disagreement, grid, hills, is_close, lattice_point, moved, nudge, random_point, random_pose, scan,
 }
 
 test "a moved copy is laid back exactly, at any size" {
@@ -120,6 +121,66 @@ test "the rules hold when staying on slides" (seed: u32, from: Kind, to: Kind, r
   precision = [0.0, 1e-6, 0.5, 1e100][rng.below(4)]
   options = Options { max_iterations: rounds, precision, stay_on_slides: true }
   check_range(source, target, start, least, most, options)
+  check_staying(source, target, start, least, most, options)
+}
+
+test "each form stays on its slides wherever it's put, despite noise, strays and an overhang" {
+  var rng = random.new(each(0..2))
+  (form, place) = (each(Form.all), random_pose(edit rng))
+  target = moved(scan(edit rng, 1000, 0.003, (u, v) => form.at(u, 0.8 * v)), place)
+  source = form.scan(edit rng, 200, 0.003) + form.strays(edit rng, 20)
+  start = nudge(edit rng, 0.05).then(place)
+  check_staying(source, target, start, each(66, 160), 160, Options { stay_on_slides: true })
+}
+
+// Aligns the clouds with and without staying on slides, and compares the two with the plain
+// version.
+fn check_staying(
+  source: [Point],
+  target: [Point],
+  start: Pose,
+  least: Size,
+  most: Size,
+  options: Options,
+) {
+  (low, high) = (F64(least) / F64(source.size), F64(most) / F64(source.size))
+  found = icp.align_between(source, target, start, low, high, options)
+  free = icp.align_between(source, target, start, low, high, Options {
+    ..options,
+    stay_on_slides: false,
+  })
+
+  expect found.free_motions == free.free_motions and found.is_converged == free.is_converged
+
+  slides = free.free_motions.filter_map(motion => if motion is :slide(slide) {
+    some(slide.direction)
+  } else {
+    none
+  })
+
+  if slides.is_empty() {
+    expect found == free
+    return
+  }
+
+  middle = plain.middle(source, free.pairs.map(pair => pair.source))
+  for slide in slides {
+    expect (found.pose.apply(middle) - start.apply(middle)).dot(slide).abs() < 1e-12
+  }
+
+  shifted = plain.stayed(free.pose, start, middle, slides)
+  if found.pose != start {
+    expect found.pose.rotation == free.pose.rotation
+      and is_close(found.pose.shift, shifted.shift, 1e-12)
+    return
+  }
+
+  // The start is only given if the shifted pose fits no better, up to rounding.
+  scores = plain.scores(source, target, shifted, options.precision)
+  count = plain.best_count(scores, least, most)
+  expect found.score < scores[count - 1]
+    or plain.trimmed_error(source, target, start, count)
+      < plain.trimmed_error(source, target, shifted, count) + 1e-12
 }
 
 // Aligns the clouds with a range of numbers of pairs, and checks each against the plain version.
@@ -184,6 +245,8 @@ fn expect_finite_answer(seed: u32, from: Kind, to: Kind) {
   overlap = 0.5 + 0.5 * rng.float()
   expect_finite(icp.align(clouds[0], clouds[1], start, overlap))
   expect_finite(icp.align_between(clouds[0], clouds[1], start, overlap, 1.0))
+  staying = Options { stay_on_slides: true }
+  expect_finite(icp.align_between(clouds[0], clouds[1], start, overlap, 1.0, staying))
 }
 
 fn expect_finite(found: Alignment) {

@@ -38,3 +38,21 @@ pub fn best_count(by_count: [F64], least: Size, most: Size) -> Size {
   lowest = allowed.min()
   least + (allowed.find_last_where(score => score == lowest) else panic("an empty range"))
 }
+
+// Returns the mean of the points at these indexes.
+pub fn middle(source: [Point], kept: [Size]) -> Point {
+  var total = Point.zero()
+  for index in kept { total += source[index] }
+  total / F64(kept.size)
+}
+
+// Shifts a pose along each direction in turn, until the point is as far along it as the start puts
+// it.
+pub fn stayed(pose: Pose, start: Pose, point: Point, slides: [Point]) -> Pose {
+  var moving = pose
+  for slide in slides {
+    moving.shift += slide * (start.apply(point).dot(slide) - moving.apply(point).dot(slide))
+  }
+
+  moving
+}

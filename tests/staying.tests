@@ -1,5 +1,5 @@
 // Tests of staying at the start along a free slide.
-import icp { Alignment, Options, Point, Pose, Rotation }
+import icp { Alignment, Options, Pile, Point, Pose, Rotation }
 import vectors { vec3 }
 import ./cross_sections { is_slide_along_x, sections }
 import ./shapes { disagreement, grid, moved }
@@ -113,6 +113,29 @@ test "the start itself is given if another number of pairs scores better there" 
 
   found = icp.align_between(source, floor(4), start, 0.1, 1.0, staying)
   expect found.pose == start and found.pairs.size == patch.size
+}
+
+test "a point that the source repeats counts in the middle each time" {
+  source = corridor() + List.filled(5200, vec3(4.5, 0.0, 0.0))
+  start = Pose { rotation: Rotation.about(vec3(0.0, 1.0, 0.0), 0.02), shift: vec3(0.05, 0.0, 0.0) }
+  found = icp.align(source, corridor(), start, 1.0, staying)
+  middle = vec3(4.7, 0.0, 1.12)
+  expect is_at(found, shift_of(start.apply(middle).x - middle.x, 0.0, 0.0), source)
+}
+
+test "the pairs and the warnings are chosen afresh at the shifted pose" {
+  // The search lays the floor on the samples, which leaves these placeholders 2 cm from one.
+  // Shifted back, they're on one, and the floor is 2 cm off.
+  pile = Pile { point: vec3(2.98, 1.0, 0.0), size: 200 }
+  source = floor(2) + List.filled(pile.size, pile.point)
+  (start, least) = (shift_of(0.02, 0.0, 0.1), 1681.0 / 1881.0)
+
+  free = icp.align_between(source, floor(4), start, least, 1.0)
+  expect free.pairs.size == 1681 and free.pile is none and free.may_overlap_less
+
+  found = icp.align_between(source, floor(4), start, least, 1.0, staying)
+  expect is_at(found, shift_of(0.02, 0.0, 0.0), source)
+  expect found.pairs.size == 1881 and found.pile == pile and not found.may_overlap_less
 }
 
 // The ground of README.md's example.
