@@ -130,9 +130,12 @@ pub fn align(
   claim succeeds == (is_usable(source, target, start, overlap) and are_in_range(options))
 
   // The pose is either the start or has a lower error, and the error that's reported is its own.
+  // Staying on slides may also leave it with the same error.
   claim if succeeds {
     if trimmed_error(source, target, start, overlap) returns before {
-      identical(result.pose, start) or result.error < before
+      identical(result.pose, start)
+        or result.error < before
+        or (options.stay_on_slides and result.error == before)
     }
   }
 
@@ -196,7 +199,7 @@ pub fn align_between(
   }
 
   // That overlap asks for as many pairs again. With it, the pose has the error that's reported, and
-  // is either the start or has a lower error.
+  // is either the start or has a lower error, or the same one if it stays on slides.
   claim if succeeds {
     keeps_a_pair(result.overlap, source)
       and (result.overlap * size).round() == F64(result.pairs.size)
@@ -212,6 +215,7 @@ pub fn align_between(
     if trimmed_error(source, target, start, result.overlap) returns before {
       identical(result.pose, start)
         or result.error < before
+        or (options.stay_on_slides and result.error == before)
         or (before.is_nan() and lowest < highest)
     }
   }
@@ -268,8 +272,6 @@ pub fn align_between(
 
   // The search's claims are about the tree's points, which are the target's.
   prove identical(surface.tree.points, target)
-  proof scoring.overlap_rounds_back(refined.best.pairs.size, source.size)
-  proof pairing.errors_agree(refined.best.pairs, source, target, refined.best.pose)
 
   sampled = contacts.sample(source, surface, refined.best)
   lines = scan_lines.find(sampled, surface)
@@ -284,6 +286,8 @@ pub fn align_between(
     refined.best
   }
 
+  proof scoring.overlap_rounds_back(best.pairs.size, source.size)
+  proof pairing.errors_agree(best.pairs, source, target, best.pose)
   Alignment {
     pose: best.pose,
     pairs: best.pairs,
@@ -309,6 +313,27 @@ pub proof fn one_number_is_a_single_overlap(
   require (least * F64(source.size)).round() == (most * F64(source.size)).round()
   claim if align_between(source, target, start, least, most, options) returns ranged {
     if align(source, target, start, least, options) returns single { identical(ranged, single) }
+  }
+}
+
+// Staying on slides keeps the free motions and the convergence, and the rotation unless it gives
+// the start. With no free slide, it keeps the whole answer.
+pub proof fn staying_only_shifts(
+  source: [Point],
+  target: [Point],
+  start: Pose,
+  least: F64,
+  most: F64,
+  options: Options,
+) {
+  spec off = Options { ..options, stay_on_slides: false }
+  claim if align_between(source, target, start, least, most, options) returns stayed {
+    if align_between(source, target, start, least, most, off) returns free {
+      identical(stayed.free_motions, free.free_motions)
+        and stayed.is_converged == free.is_converged
+        and (identical(stayed.pose, start) or identical(stayed.pose.rotation, free.pose.rotation))
+        and if not free.free_motions.any(motion => motion is :slide(_)) { identical(stayed, free) }
+    }
   }
 }
 

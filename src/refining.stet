@@ -256,7 +256,7 @@ spec fn has_lower_error(found: Pairing, rival: [Pair], quota: Quota) -> Bool {
 }
 
 // The search only compares with the start's best number of pairs, which is enough.
-proof fn beats_start(start: Pairing, source: [Point], target: [Point], quota: Quota) {
+pub proof fn beats_start(start: Pairing, source: [Point], target: [Point], quota: Quota) {
   require is_best(start, source, target, quota), source.size <= 1 << 48
   claim every found: Pairing {
     if is_best(found, source, target, quota) and is_no_worse(found, start) {

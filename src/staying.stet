@@ -1,8 +1,11 @@
 // Takes back out whatever the search moved the source along its free slides.
 import ./freedom { FreeMotion }
 import ./kd_tree { Tree }
-import ./pairing { Pairing, pair_up }
+import ./pairing {
+  Pair, Pairing, are_closest, error_for, errors_agree, is_best, pair_up, score_for,
+}
 import ./pose { Point, Pose }
+import ./refining { beats_start, improves_on }
 import ./rigid_fit { centroid }
 import ./scoring { Quota }
 
@@ -16,16 +19,28 @@ pub fn stay(
   free_motions: [FreeMotion],
   quota: Quota,
 ) -> Pairing {
+  proved require is_best(found, source, target.points, quota)
+  proved require improves_on(found, start, source, target.points, quota)
+  claim is_best(result, source, target.points, quota)
+  claim improves_on(result, start, source, target.points, quota)
+    or is_as_good_as(result, start, source, target.points, quota)
+  claim identical(result.pose, start) or identical(result.pose.rotation, (old found).pose.rotation)
+  claim if (old found).pose == start or not free_motions.any(motion => motion is :slide(_)) {
+    identical(result, old found)
+  }
+
   if found.pose == start or not free_motions.any(motion => motion is :slide(_)) { return found }
 
   shifted = pair_up(source, target, shifted_back(source, start, found, free_motions), quota)
   at_start = pair_up(source, target, start, quota)
-  if at_start.score < shifted.score { return at_start }
+  proof beats_start(at_start, source, target.points, quota)
   if shifted.score < at_start.score { return shifted }
+  if shifted.score != at_start.score { return at_start }
 
   // Scores can tie although the errors differ, as they do under the precision.
   as_many = pair_up(source, target, start, Quota.exactly(shifted.pairs.size))
-  if as_many.error < shifted.error { at_start } else { shifted }
+  proof errors_agree(as_many.pairs, source, target.points, start)
+  if shifted.error <= as_many.error { shifted } else { at_start }
 }
 
 // Puts the middle of the kept points as far along each slide as the start does. The slides are at
@@ -39,4 +54,21 @@ fn shifted_back(source: [Point], start: Pose, found: Pairing, free_motions: [Fre
   }
 
   Pose { ..found.pose, shift }
+}
+
+// No allowed number of pairs scores better at the start, nor has the start a lower error with as
+// many.
+spec fn is_as_good_as(
+  found: Pairing,
+  start: Pose,
+  source: [Point],
+  target: [Point],
+  quota: Quota,
+) -> Bool {
+  every rival: List<Pair> {
+    if quota.least <= rival.size <= quota.most and are_closest(rival, source, target, start) {
+      not score_for(rival, source.size, quota) < found.score
+        and if rival.size == found.pairs.size { found.error <= error_for(rival) }
+    }
+  }
 }
