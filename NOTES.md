@@ -2,10 +2,10 @@
 
 ## Open question
 **May staying on slides give a worse fit than the start?** Shifting back can raise the error or the
-score over the start's, as when a start that's slightly turned lies closer to the target's scan lines
-than a straight one. Rules 2 and 9 forbid that, so on just those inputs the pose is the start itself.
-That keeps rule 11 too, but gives up the rotation and the rest of the shift that the search found.
-To get the shifted pose every time, rules 2 and 9 would need an exception.
+score over the start's, as when a start that's slightly turned lies closer to the target's scan
+lines than a straight one. Rules 2 and 9 forbid that, so on just those inputs the pose is the start
+itself. That keeps rule 11 too, but gives up the rotation and the rest of the shift that the search
+found. To get the shifted pose every time, rules 2 and 9 would need an exception.
 
 ## Rules that must always hold
 1. My cloud is only ever turned and shifted. It's never mirrored, stretched or shrunk.

@@ -55,7 +55,7 @@ demo/main.stet aligns noisy scans that partly overlap, and shows a warning. Buil
 | `error` | The root mean square distance of those pairs. `trimmed_error` gives it for any other pose. |
 | `overlap` | The share of the source's points that are in those pairs. |
 | `score` | The error weighed against the overlap, so that different overlaps compare (see below). Lower is better. |
-| `free_motions` | Each `:slide` or `:turn` that the kept pairs can't determine. A plane has three, a sphere three, a cylinder two and a cone one. |
+| `free_motions` | Each `:slide` or `:turn` that the search's kept pairs can't determine. A plane has three, a sphere three, a cylinder two and a cone one. |
 | `is_converged` | False if the score, or the error of as many pairs, was still falling when the rounds ran out. |
 | `pile` | A `point` of the source that many of the kept pairs have, and its `size` in pairs. It's none if there's no such point. |
 | `may_overlap_less` | True if a range allowed several numbers of pairs, and the lowest won. |
@@ -67,6 +67,7 @@ demo/main.stet aligns noisy scans that partly overlap, and shows a warning. Buil
 | `tolerance` | 1e-5 | A stage ends once a round lowers the error by no more than this share. If the round changed the number of pairs, it goes by the score. |
 | `min_grip` | 0.12 | A motion is free if less than this share of it goes across the surface. Lower it for clean scans of gentle slopes, and raise it for very noisy or sparse ones. The limits below are for the default, and at 0.05 or less a curved shape or a corner now and then loses a motion. |
 | `precision` | 1e-6 | In the score, an error under this counts as this. It's a length, from 0 to 1e100. |
+| `stay_on_slides` | false | Along each free slide, the source stays where `start` puts it (see below). |
 
 A point is a `vectors.Vec3<F64>`. A `Rotation` comes from `identity`, `about`, `from_quaternion` or
 `from_matrix`, and its `quaternion` and `matrix` are those of extra/space. `align` fails with a
@@ -137,6 +138,30 @@ what matches closely, such as a corridor's end wall. The warning then has motion
 scan wouldn't, as it did for about one drawn shape in lines in 20. If you know that such scans
 overlap more than was found, raise the least.
 
+## Staying on slides
+Along a free slide, the search goes wherever the error is least, which can be a metre or more from
+the truth. **Set `stay_on_slides` if your start knows more about that direction than the scans do,**
+as wheel odometry does in a corridor. It works with a single overlap and with a range:
+`icp.align(source, target, start, 0.9, Options { stay_on_slides: true })`.
+
+It begins with the result that you'd get without it. The *middle* is the mean of the source points
+that this keeps, counting each pair once. The pose is shifted along its free slides, and in no other
+direction, until the middle is as far along each as your start puts it. The rotation isn't changed,
+so free turns stay as they were found. With no free slide, the option changes nothing.
+
+`free_motions` and `is_converged` are as without the option, so the slides are still warned of. The
+rest describes the pose that you get. So the error is usually higher, and a range may keep another
+number of pairs.
+
+**If the shifted pose would fit worse than your start, you get the start itself,** and `found.pose
+== start`. Worse means a larger error with as many pairs, or a higher score than the best that your
+range allows at the start. It can happen if the start is nearly right already, or if it's askew and
+so lies closer to the target's scan lines. In 600 drawn corridors with 5 mm of noise, 21 gave the
+start. The rest were right to within 5 mm, and up to 2 m off without the option.
+
+Leave it off if your start is only a guess. It trusts every slide that's reported, so a needless one
+undoes what the search rightly found in that direction.
+
 ## Scans in lines
 A profile scanner records a surface as lines with wide gaps between them. Points alone can't always
 tell those from separate wires, so the warning goes by one rule: **three or more lines of the target
@@ -163,10 +188,11 @@ A free motion can still be lost if the lines are:
 A scan that's at the edge of two of those at once, such as the coarsest lines with the most noise,
 can lose a motion too. Three coarse sections of a corridor may get turns as well as their slide.
 
-Within those limits, a shape that fixes the pose gets no warning for being scanned in lines, whether
-or not the two scans' lines coincide. A kept point in the gap between two lines holds as it would on
-an even scan, and one that's past the last line or the lines' ends holds nothing. A bump that fits
-between two lines isn't seen, and so holds nothing either.
+Within those limits, if the pairs that the search kept fix the pose, there's no warning for their
+being scanned in lines, whether or not the two scans' lines coincide. Points that it dropped hold
+nothing. A kept point in the gap between two lines holds as it would on an even scan, and one that's
+past the last line or the lines' ends holds nothing. A bump that fits between two lines isn't seen,
+and so holds nothing either.
 
 The search pulls the source's lines toward the target's, so **the pose can be off by up to about
 half a gap across the lines, with no warning.** An end wall or a pole that this lifts off its
@@ -246,8 +272,8 @@ These hold for every call that returns, with floating-point rounding taken into 
   mirrors nor scales. Its quaternion has a length of 1 and gives that matrix. A pose moves a point
   by that matrix and its shift, and by nothing else.
 - The overlap is that of the pairs. At that overlap, the pose is the start itself, or its trimmed
-  error is lower than the start's. The error, the score and the pairs are those of the pose that's
-  returned.
+  error is lower than the start's. With `stay_on_slides`, it may also be the same. The error, the
+  score and the pairs are those of the pose that's returned.
 - The error, in a result or from `trimmed_error`, is the root mean square of the closest pairs'
   distances, and a squared distance is the sum of the squared differences in x, y and z.
 - The number of pairs is the overlap times the source's size, rounded, or one that the range allows.
@@ -259,6 +285,8 @@ These hold for every call that returns, with floating-point rounding taken into 
 - Each kept point is paired with a nearest point of the target, and no dropped point is closer to
   the target than a kept one.
 - With `max_iterations` of 0, the pose is the start, and doesn't count as converged.
+- `stay_on_slides` changes neither the free motions nor whether it converged. It keeps the rotation,
+  unless it gives the start. With no free slide, it changes nothing.
 - `align` and `align_between` refuse just the input that's listed above (a start's shift counts as a
   coordinate).
 - `pile` is given just if the rule for placeholders says so, with the right point and size.
@@ -275,6 +303,8 @@ These hold for every call that returns, with floating-point rounding taken into 
   spinning scanner see them, at the edges of the limits for lines, with lines that don't coincide,
   and with repeated points, rounded depths or too high an overlap. Every limit and rate above was
   measured on made-up scans.
+- That `stay_on_slides` shifts only along the slides, puts the middle where the start does, and
+  gives the start only if it must. That's compared with a plain version on drawn clouds.
 - That a rotation is the one that was asked for, and that `then` and `inverse` combine poses
   correctly. The proofs only say that the result is a proper rotation.
 - The warning's words, which `Problem` a refusal gives, and that a tie at the cutoff goes to the
