@@ -71,8 +71,9 @@ demo/main.stet aligns noisy scans that partly overlap, and shows a warning. Buil
 
 A point is a `vectors.Vec3<F64>`. A `Rotation` comes from `identity`, `about`, `from_quaternion` or
 `from_matrix`, and its `quaternion` and `matrix` are those of extra/space. `align` fails with a
-`Problem` for an empty cloud, a coordinate that isn't a number within ±1e100, an overlap that keeps
-no pair, or an overlap or option that's out of range.
+`Problem` for an empty cloud, a coordinate of a point or of the start's shift that isn't a number
+within ±1e100, an overlap that keeps no pair, or an overlap or option that's out of range.
+`tolerance` may be from 0 to 1, `min_grip` from 1e-6 to 1, and `precision` from 0 to 1e100.
 
 ## Finding the overlap
 `align_between(source, target, start, least, most, options)` finds the overlap along with the pose.
@@ -267,31 +268,31 @@ took up to about three times as long as with the right single overlap, and usual
 exception was an exact overlap of half a percent, which took 1.4 seconds in place of 0.2.
 
 ## What's proved
-These hold for every call that returns, with floating-point rounding taken into account.
-- Every rotation's matrix is orthonormal with a determinant of 1, to within 1e-12, so it neither
-  mirrors nor scales. Its quaternion has a length of 1 and gives that matrix. A pose moves a point
-  by that matrix and its shift, and by nothing else.
-- The overlap is that of the pairs. At that overlap, the pose is the start itself, or its trimmed
-  error is lower than the start's. With `stay_on_slides`, it may also be the same. The error, the
-  score and the pairs are those of the pose that's returned.
-- The error, in a result or from `trimmed_error`, is the root mean square of the closest pairs'
-  distances, and a squared distance is the sum of the squared differences in x, y and z.
+These hold for every call that returns, with floating-point rounding taken into account. **They
+don't say that the pose is right, or that every free motion is found.** Those are only tested.
+- A pose only turns and shifts your points, and never mirrors or scales them. Its matrix is
+  orthonormal with a determinant of 1, to within 1e-12, and matches its quaternion.
+- The pairs, the error, the overlap and the score all describe the pose that you get.
+- You get the start itself, or a pose with a lower error than the start has with as many pairs. With
+  `stay_on_slides`, the two errors may also be equal.
+- The error, in a result or from `trimmed_error`, is the root mean square of the straight-line
+  distances of the kept pairs.
 - The number of pairs is the overlap times the source's size, rounded, or one that the range allows.
   No point of the source is in two of them.
-- No number that the range allows scores better, at the pose or at the start, and no higher one ties
-  at the pose.
-- A range that allows one number gives the same result as that single overlap. `may_overlap_less` is
-  true just if it allows several and the lowest is kept.
 - Each kept point is paired with a nearest point of the target, and no dropped point is closer to
   the target than a kept one.
+- No number of pairs that the range allows would score better than your result, at its pose or at
+  the start. Of those that tie at its pose, you get the largest.
+- A range that allows one number of pairs gives the same result as that single overlap.
+  `may_overlap_less` is true just if it allows several and the lowest is kept.
 - With `max_iterations` of 0, the pose is the start, and doesn't count as converged.
-- `stay_on_slides` changes neither the free motions nor whether it converged. It keeps the rotation,
-  unless it gives the start. With no free slide, it changes nothing.
-- `align` and `align_between` refuse just the input that's listed above (a start's shift counts as a
-  coordinate).
+- `stay_on_slides` changes neither `free_motions` nor `is_converged`. It keeps the rotation that the
+  search found, unless it gives you the start itself. If no slide is reported, it changes nothing.
+- `align` and `align_between` refuse just the input that's listed under "Using it", and a least
+  that's over the most.
 - `pile` is given just if the rule for placeholders says so, with the right point and size.
-- `warning()` is none just if there's no free motion, the search converged, `may_overlap_less` is
-  false, and no one point of the source makes a pile of that size.
+- You get a warning just if the result reports a free motion, a pile, `may_overlap_less` or a search
+  that didn't converge.
 
 ## What's only tested
 - That the search finds the right pose and overlap, and when it counts as converged. Returning the
@@ -309,6 +310,7 @@ These hold for every call that returns, with floating-point rounding taken into 
   correctly. The proofs only say that the result is a proper rotation.
 - The warning's words, which `Problem` a refusal gives, and that a tie at the cutoff goes to the
   earlier point.
+- A pair's `distance()`. The proofs are about its `squared_distance`.
 - That the answer is the same on any number of cores. test/any_cores.stet compares all of the
   machine's with three, two and one.
 - That every call returns, and that its numbers are finite, from coordinates of 1e-320 to 1e98.
