@@ -82,3 +82,102 @@ those of tests/staying.tests.
      the right start.
    - A corridor lost its slide with just two sections, or in 18 of 20 draws with a clump of 300
      strays in both clouds. A floor whose noise is a fifteenth of its width was certain in 19 of 20.
+
+## 2027-01-07, at bd713e8
+The code is as it was at the review above, so its three bugs are still open. I looked where it
+didn't, again through a caller of my own, on made-up scans in metres and on four cores. These showed
+nothing wrong:
+- Seven shapes snapped to voxels of 1 to 3 cm, and with up to a million noisy points.
+- Six sites as full-size tripods and spinning scanners see them, some with rounded ranges, and a
+  room from two places up to 4 m apart.
+- Meshes of rooms with oblong cells, flat storeys, contour lines and far-off strays.
+- Beams, gears and racks of pipes, straight and bent into rings. None lost its motion, though sparse
+  ones had needless ones.
+- Bumpy ground on grids of up to a million points, with single overlaps and a range.
+
+Then I tried long objects, gentle slopes, depth cameras at full resolution, and sparse targets.
+Nothing panicked.
+
+### Bugs
+In each, the right pose is no motion, apart from any free motion. `height(x, y)` is that of
+README.md's bumpy ground.
+
+**1. A long object on a grid stays rolled, with no warning.**
+- *Input.* Both clouds are this oval duct, for i in `0..24000`, which makes it 6 m long. The start
+  turns by 10 degrees about the x axis, and the overlap is 0.9.
+
+  ```stet
+  fn duct(i: Size) -> Point {
+    (x, a) = (F64(i / 100) / 40.0, tau * F64(i % 100) / 100.0)
+    r = 1.0 + 0.2 * (4.0 * x).sin()
+    vec3(x, 0.5 * r * a.cos(), 0.35 * r * a.sin())
+  }
+  ```
+- *Right answer.* No motion, and an error of 0. The clouds are the same, the oval holds the roll,
+  and README.md says that gliding frees a search that's caught between samples. The first 4 m of the
+  same duct, `0..16000`, come back exactly from this start. Random samples of 6 m are right to 0.2
+  degrees.
+- *What it did.* It stopped 8.1 degrees and up to 8.5 cm off, with an error of 1.6 cm, as converged
+  and with no warning. A start of only 3 degrees ended 3.2 off. An overlap of 1 or a range of 0.3 to
+  1 ended 3.4 to 7.9 degrees off, and ducts of 7 to 20 m did the same. A `tolerance` of 0 with 2,000
+  rounds didn't help.
+
+**2. A depth camera's rounding loses slides, with steps that are inside README.md's limit.**
+- *Input.* Both clouds are this view of 640 by 480, from 1.2 m over a floor, looking down by `tilt`.
+  The start is a shift of `vec3(0.0, -tilt.sin(), tilt.cos()) * 0.1`, and the overlap is 0.9.
+
+  ```stet
+  fn view(tilt: F64, is_corridor: Bool, round: fn(F64) -> F64) -> List<Point> {
+    var points = List<Point>()
+    for i in 0..640 * 480 {
+      ray = vec3((F64(i % 640) - 319.5) / 525.0, (F64(i / 640) - 239.5) / 525.0, 1.0)
+      down = ray.y * tilt.cos() + tilt.sin()
+      var depth = if down > 0.0 { 1.2 / down } else { 1e9 }
+      if is_corridor { depth = min(depth, 1.2 / ray.x.abs()) }
+      if depth < 3.5 { points.push(ray * round(depth)) }
+    }
+    points
+  }
+  ```
+  Round (a) to whole centimetres, by `z => 0.01 * (z / 0.01).round()`, or (b) to whole disparities,
+  as a stereo camera does, by `z => 350.0 / (350.0 / z).round()`.
+- *Right answer.* A slide along the corridor, or two slides and a turn on the bare floor, by rule 6.
+  The terraces are perfectly flat and parallel, and the limit on a step is a sixtieth of the width.
+  The step in (a) is 1/240 of the corridor's, and the largest in (b) is 3.5 cm, or 1/69.
+- *What it did.* The corridor got no warning, with the pose left 9 or 10 cm along it, at a tilt of
+  27 degrees in (a), and of 0, 15, 18 and 24 in (b). The floor lost one or two motions at 6 of the
+  21 whole tilts from 20 to 40 in (a), and at 9 of the 16 tilts 0, 3, ... 45 in (b). At those 16,
+  even steps of 1 mm, 5 mm, 2 cm or 3.5 cm lost nothing.
+
+**3. Lowering `min_grip` for a gentle slope lifts the warning, but leaves the pose wrong.**
+- *Input.* Both clouds are 81 by 81 points of `vec3(x, y, 0.1 * height(x, y))`, with x and y from -1
+  to 1. The start is a shift of (0.06, 0.04, 0), the overlap is 0.9, and `min_grip` is 0.04.
+- *Right answer.* No motion, and an error of 0. README.md says to lower `min_grip` "for clean scans
+  of gentle slopes", and by that setting these slopes hold the pose. With 0.12 in place of the 0.1,
+  it's found exactly.
+- *What it did.* It ended 7.1 cm off, hardly nearer than the start, with an error of 5.5 mm, as
+  converged and with no warning. So did a range of 0.3 to 1, and a `min_grip` of 0.03. At 0.06 it
+  gave as wrong a pose, with a warning.
+
+**4. A clean target of 500 points is often certain, although it can turn or slide.**
+- *Input.* Half a ring of tunnel. With `rng = random.new(seed)`, draw the source and then the
+  target, each as 500 points of `vec3(r * a.cos(), r * a.sin(), 1.5 * b.sin())`. There a is
+  `pi * rng.float()`, b is then `tau * rng.float()`, and r is `20.0 + 1.5 * b.cos()`. The start
+  turns by 0.05 radians about the z axis, and the overlap is 0.9.
+- *Right answer.* A turn about z, by rule 6. README.md says that the target needs about 200 points,
+  "and then about one shape in 1,000 loses a motion". The owner may prefer to reword that limit.
+- *What it did.* Of seeds 0 to 19, 13 got no warning, and seed 0 was left 90 cm off. Ten fins, as
+  `vec3(0.1 * F64(rng.below(10)), 0.4 * rng.float(), 2.0 * rng.float())` with no motion as the
+  start, got no warning of their slide in all 20. With 1,000 points, both shapes always got one.
+
+### For the owner to decide
+1. **Should a few placeholders that are far from the scan get a warning?** Take two random scans of
+   10,000 points of the bumpy ground, 100 m from the origin, with the source turned by 0.05 radians
+   about its own center. Add 19 points at (0, 0, 0) to each, and use an overlap of 0.9. In 13 of 20
+   draws the pose was 5 to 8 cm off with no warning, and with 200 such points in all 20. With none,
+   or 5 m from the origin, it was within 3 mm. That follows the rule for piles, but README.md says
+   that it takes "many" to pin a pose, and 19 are a fifth of a percent.
+2. **Is over a minute too long for a gentle hillside?** Take two random scans of a million points of
+   `0.3 * x + 0.2 * y + 0.5 * (x / 5.0).sin() * (y / 4.0).cos()`, over 100 by 100 m, and an overlap
+   of 0.9. From the right start that took 2 seconds. From one that's 1 m too high it took 78, and
+   ended 12 cm off. It warned of the slides, and that it hadn't converged.
