@@ -1,10 +1,11 @@
 // Tests that a clean surface that's aligned with itself comes back, along every motion that isn't
 // warned of. They use grids, where a search is likeliest to get caught between the samples.
-import icp { Alignment, Point, Pose, Rotation }
+import icp { Alignment, Options, Point, Pose, Rotation }
 import math { tau }
+import random { Rng }
 import vectors { vec3 }
 import ./cross_sections { is_slide_along_x, sections }
-import ./shapes { disagreement }
+import ./shapes { disagreement, moved, random_point, random_pose }
 
 const along_x = vec3(1.0, 0.0, 0.0)
 
@@ -46,4 +47,30 @@ test "a long corridor doesn't stay rolled, and can only slide" {
   found = icp.align(cloud, cloud, roll(3.0, vec3(0.0, 0.0, 1.4)), 0.9)
   expect disagreement(found.pose, Pose { shift: along_x * found.pose.shift.x }, cloud) < 0.001
   expect found.free_motions is [slide] and is_slide_along_x(slide)
+}
+
+// Puts the cloud anywhere, in any unit of length, and aligns some of its points with it.
+fn align_anywhere(edit rng: Rng, cloud: [Point], start: Pose, options: Options) -> Alignment {
+  (place, unit) = (random_pose(edit rng), [0.001, 1.0, 1000.0][rng.below(3)])
+  scaled = cloud.map(point => point * unit)
+  rough = Pose { ..start, shift: start.shift * unit }.then(place)
+  overlap = 0.85 + 0.15 * rng.float()
+  found = icp.align(rng.sample(scaled, 300), moved(scaled, place), rough, overlap, options)
+  pose = found.pose.then(place.inverse())
+  Alignment { ..found, pose: Pose { ..pose, shift: pose.shift / unit } }
+}
+
+test "a duct of any length comes back from any nearby start" (seed: u32) {
+  var rng = random.new(seed)
+
+  // Only its ends and its middle are scanned, so that it can be up to 2 km long.
+  half = 1000.0.pow(rng.float())
+  cloud = [-half, 0.0, half].flat_map(x => moved(duct(40), Pose { shift: along_x * x }))
+  skew = Pose {
+    rotation: Rotation.about(random_point(edit rng), 0.02 / half),
+    shift: random_point(edit rng) * 0.02,
+  }
+
+  start = roll(20.0 * rng.float() - 10.0).then(skew)
+  expect_back(align_anywhere(edit rng, cloud, start, Options {}), cloud)
 }
