@@ -23,7 +23,9 @@ pub type NotARotation = pose.NotARotation
 pub type Pose = pose.Pose
 pub type Pair = pairing.Pair
 pub type Pile = piles.Pile
-pub type FreeMotion = freedom.FreeMotion
+
+// A motion that the data can't determine.
+pub type FreeMotion = freedom.Motion
 pub type Slide = freedom.Slide
 pub type Turn = freedom.Turn
 

@@ -15,14 +15,14 @@ import ./symmetric { Axis, Symmetric, axes_of, parts_of }
 // patch's spread, which is finer than the target can resolve.
 const on_axis_ratio = 0.2
 
-// A motion that the data can't determine, in the target's coordinates. `direction` and `axis` have
-// a length of 1, and either sign. A turn is about the line that goes along `axis` through
-// `through`. It advances along that line by `pitch` for each radian, as a screw does.
-pub type FreeMotion = slide(Slide) | turn(Turn)
+// A way to move the source, in the target's coordinates. `direction` and `axis` have a length of 1,
+// and either sign. A turn is about the line that goes along `axis` through `through`. It advances
+// along that line by `pitch` for each radian, as a screw does.
+pub type Motion = slide(Slide) | turn(Turn)
 pub data Slide { direction: Point, grip: F64 }
 pub data Turn { axis: Point, through: Point, pitch: F64, grip: F64 }
 
-FreeMotion is Shown {
+Motion is Shown {
   fn text(self) -> Text {
     match self {
       :slide(slide) => "slide along {rounded(slide.direction)}"
@@ -48,42 +48,49 @@ fn rounded(point: Point) -> Text {
 // One direction in which one point is held. `arm` goes to the point from the contacts' center.
 type Hold { arm: Point, normal: Point }
 
+// Three slides and three turns in all, of which any motion is a mix. The held ones are independent,
+// in that making one doesn't change how far the contacts call for another.
+pub data Motions { free: List<Motion> = [], held: List<Motion> = [] }
+
 // Returns up to three slides and then up to three turns. Any mix of them is free too.
-pub fn free_motions(contacts: [Contact], min_grip: F64) -> List<FreeMotion> {
+pub fn free_motions(contacts: [Contact], min_grip: F64) -> List<Motion> {
   require not contacts.is_empty()
 
-  center = centroid(contacts.map(contact => held_at(contact)))
+  placed = contacts.map(contact => Contact { ..contact, point: held_at(contact) })
+  split_motions(placed, max(min_grip, false_grip(contacts))).free
+}
+
+// A motion is held if its grip is at least `needed`.
+pub fn split_motions(contacts: [Contact], needed: F64) -> Motions {
+  require not contacts.is_empty()
+
+  center = centroid(contacts.map(contact => contact.point))
   holds = contacts.flat_map(contact => {
-    contact.patch.shape.normals().map(normal => Hold { arm: held_at(contact) - center, normal })
+    contact.patch.shape.normals().map(normal => Hold { arm: contact.point - center, normal })
   })
 
-  needed = max(min_grip, false_grip(contacts))
   var stiffness = Symmetric<3>.zero()
   for hold in holds { stiffness.add_square(parts_of(hold.normal)) }
 
-  var free = List<FreeMotion>(), held = List<Axis>()
+  var motions = Motions {}, held_axes = List<Axis>()
   for axis in axes_of(stiffness) {
-    grip = root_of(axis.value / F64(contacts.size))
-    if grip < needed {
-      free.push(:slide(Slide { direction: axis.direction, grip }))
+    slide = Slide { direction: axis.direction, grip: root_of(axis.value / F64(contacts.size)) }
+    if slide.grip < needed {
+      motions.free.push(:slide(slide))
     } else {
-      held.push(axis)
+      motions.held.push(:slide(slide))
+      held_axes.push(axis)
     }
   }
 
-  shifts = shifts_for_turns(holds, held)
+  shifts = shifts_for_turns(holds, held_axes)
   for (axis, grip) in principal_turns(contacts, center, holds, shifts) {
-    if grip >= needed { continue }
     shift = shifts.apply(axis)
-    free.push(:turn(Turn {
-      axis,
-      through: center + axis.cross(shift),
-      pitch: axis.dot(shift),
-      grip,
-    }))
+    turn = Turn { axis, through: center + axis.cross(shift), pitch: axis.dot(shift), grip }
+    if grip >= needed { motions.held.push(:turn(turn)) } else { motions.free.push(:turn(turn)) }
   }
 
-  free
+  motions
 }
 
 // A point that's beside a wire or a landmark can circle it, so it's held as its partner would be.
@@ -134,10 +141,10 @@ fn principal_turns(
 ) -> List<(Point, F64)> {
   // This measures how far each turn moves the points in any direction.
   var inertia = Symmetric<3>.zero()
-  for contact in contacts {
-    for direction in Shape.spot.normals() {
+  for direction in Shape.spot.normals() {
+    for contact in contacts {
       inertia.add_square(
-        parts_of(leverage(Hold { arm: held_at(contact) - center, normal: direction }, shifts))
+        parts_of(leverage(Hold { arm: contact.point - center, normal: direction }, shifts))
       )
     }
   }

@@ -1,5 +1,5 @@
 // Takes back out whatever the search moved the source along its free slides.
-import ./freedom { FreeMotion }
+import ./freedom { Motion }
 import ./kd_tree { Tree }
 import ./pairing {
   Pair, Pairing, are_closest, error_for, errors_agree, is_best, pair_up, score_for,
@@ -16,7 +16,7 @@ pub fn stay(
   target: Tree,
   start: Pose,
   take found: Pairing,
-  free_motions: [FreeMotion],
+  free_motions: [Motion],
   quota: Quota,
 ) -> Pairing {
   proved require is_best(found, source, target.points, quota)
@@ -45,7 +45,7 @@ pub fn stay(
 
 // Puts the middle of the kept points as far along each slide as the start does. The slides are at
 // right angles to each other, so a shift along one doesn't undo another.
-fn shifted_back(source: [Point], start: Pose, found: Pairing, free_motions: [FreeMotion]) -> Pose {
+fn shifted_back(source: [Point], start: Pose, found: Pairing, free_motions: [Motion]) -> Pose {
   middle = centroid(found.pairs.map(pair => source[pair.source]))
   way_back = start.apply(middle) - found.pose.apply(middle)
   var shift = found.pose.shift
