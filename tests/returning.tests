@@ -5,7 +5,7 @@ import math { tau }
 import random { Rng }
 import vectors { vec3 }
 import ./cross_sections { is_slide_along_x, sections }
-import ./shapes { disagreement, moved, random_point, random_pose }
+import ./shapes { disagreement, grid, moved, random_point, random_pose }
 
 const along_x = vec3(1.0, 0.0, 0.0)
 
@@ -73,4 +73,26 @@ test "a duct of any length comes back from any nearby start" (seed: u32) {
 
   start = roll(20.0 * rng.float() - 10.0).then(skew)
   expect_back(align_anywhere(edit rng, cloud, start, Options {}), cloud)
+}
+
+// README.md's bumpy ground, with its heights multiplied by `steepness`.
+fn slope(steepness: F64, cells: Size = 80) -> List<Point> {
+  grid(cells, (x, y) => {
+    height = 0.2 * (5.0 * x).sin() * (4.0 * y + 0.5).cos() + 0.15 * (4.0 * y + 3.0 * x).sin()
+    vec3(x, y, steepness * height)
+  })
+}
+
+const off_slope = Pose { shift: vec3(0.06, 0.04, 0.0) }
+
+test "a gentle slope comes back once min_grip lets it hold" {
+  (steepness, min_grip) = each((0.1, 0.04), (0.05, 0.01))
+  (least, most) = each((0.9, 0.9), (0.3, 1.0))
+  cloud = slope(steepness)
+  expect_back(icp.align_between(cloud, cloud, off_slope, least, most, Options { min_grip }), cloud)
+}
+
+test "by default, a gentle slope can slide and turn" {
+  cloud = slope(each(0.1, 0.05))
+  expect icp.align(cloud, cloud, off_slope, 0.9).free_motions is [:slide(_), :slide(_), :turn(_)]
 }
