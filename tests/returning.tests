@@ -5,7 +5,7 @@ import math { tau }
 import random { Rng }
 import vectors { vec3 }
 import ./cross_sections { is_slide_along_x, sections }
-import ./shapes { disagreement, grid, moved, random_point, random_pose }
+import ./shapes { disagreement, grid, moved, nudge, random_point, random_pose }
 
 const along_x = vec3(1.0, 0.0, 0.0)
 
@@ -95,4 +95,14 @@ test "a gentle slope comes back once min_grip lets it hold" {
 test "by default, a gentle slope can slide and turn" {
   cloud = slope(each(0.1, 0.05))
   expect icp.align(cloud, cloud, off_slope, 0.9).free_motions is [:slide(_), :slide(_), :turn(_)]
+}
+
+test "a slope comes back or is warned of, however gentle it is and whatever min_grip" (seed: u32) {
+  var rng = random.new(seed)
+  (steepness, min_grip) = (0.001.pow(rng.float()), 1e-6.pow(rng.float()))
+  cloud = slope(steepness, 50)
+  found = align_anywhere(edit rng, cloud, nudge(edit rng, 0.06), Options { min_grip })
+
+  // Its least grip is about half its steepness.
+  if found.warning() is none or min_grip < 0.2 * steepness { expect_back(found, cloud) }
 }
