@@ -33,7 +33,8 @@ found. To get the shifted pose every time, rules 2 and 9 would need an exception
     counting each pair once.
 12. With no free slide, `stay_on_slides` changes nothing in my result.
 13. From a nearby start, a clean surface that's aligned with itself comes back along every motion
-    that I'm not warned of, however long it is, within the limits that README.md gives.
+    that I'm not warned of, however long it is and whatever my `min_grip`, within the limits that
+    README.md gives.
 
 ## Other rules that a user would notice
 - The number of pairs is the overlap's share of the source, rounded to the nearest whole number,

@@ -38,7 +38,8 @@ pub data Options {
   max_iterations: Size = 200,
   // It has converged once a round lowers the score by no more than this share of it.
   tolerance: F64 = 1e-5,
-  // A motion is reported as free if less than this share of it goes across the surface.
+  // A motion is reported as free if less than this share of it goes across the surface. The
+  // search goes along all the others.
   min_grip: F64 = 0.12,
   // In the score, an error under this counts as this, so that rounding doesn't choose among exact
   // matches.
@@ -268,7 +269,12 @@ pub fn align_between(
   if not 0.0 <= options.precision <= max_coordinate { fail :bad_precision }
 
   quota = Quota { least: least_count, most: most_count, precision: options.precision }
-  limits = refining.Limits { rounds: options.max_iterations, tolerance: options.tolerance }
+  limits = refining.Limits {
+    rounds: options.max_iterations,
+    tolerance: options.tolerance,
+    min_grip: options.min_grip,
+  }
+
   surface = Surface(target)
   refined = refining.refine(source, surface, start, quota, limits)
 

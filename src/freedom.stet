@@ -22,6 +22,13 @@ pub type Motion = slide(Slide) | turn(Turn)
 pub data Slide { direction: Point, grip: F64 }
 pub data Turn { axis: Point, through: Point, pitch: F64, grip: F64 }
 
+pub fn Motion.grip(self) -> F64 {
+  match self {
+    :slide(slide) => slide.grip
+    :turn(turn) => turn.grip
+  }
+}
+
 Motion is Shown {
   fn text(self) -> Text {
     match self {
@@ -57,7 +64,12 @@ pub fn free_motions(contacts: [Contact], min_grip: F64) -> List<Motion> {
   require not contacts.is_empty()
 
   placed = contacts.map(contact => Contact { ..contact, point: held_at(contact) })
-  split_motions(placed, max(min_grip, false_grip(contacts))).free
+  split_motions(placed, needed_grip(contacts, min_grip)).free
+}
+
+// Returns the least grip that isn't warned of.
+pub fn needed_grip(contacts: [Contact], min_grip: F64) -> F64 {
+  max(min_grip, false_grip(contacts))
 }
 
 // A motion is held if its grip is at least `needed`.

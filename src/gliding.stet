@@ -5,33 +5,72 @@
 // always does. Counting only the distance across the surface has no such traps.
 import extra/space { Quat }
 import ./contacts { Contact }
-import ./freedom { Motion, split_motions }
+import ./freedom { Motion, needed_grip, split_motions }
 import ./pose { Point, Pose, renormalized }
 import ./rigid_fit { centroid }
+import ./surface { trusted_tilt_error }
 
-// A motion is left out if it has less grip than this, since only noise would set its size. The grip
-// is the one that the warning goes by, so that what's left out here is warned of there.
+// A motion that has this much grip is always made. The grip is the one that the warning goes by, so
+// that what's left out here is warned of there.
 const firm_grip = 0.07
 
-// `spin` is a turn about the contacts' center, as its axis times its radians.
-type Step { spin: Point, shift: Point }
+// The warning is judged at other contacts, so this share of the grip that it needs is enough here.
+const grip_share = 0.6
 
-// The motion is exact only for small turns, so it has to be repeated.
-pub fn best_motion(contacts: [Contact]) -> Pose {
+// Noise alone could call for a huge step along a weak motion. So ever weaker ones are added in
+// stages, each only if it removes `min_gain` times as much misfit as one motion would by chance.
+const stage_ratio = 3.0
+const min_gain = 20.0
+
+// `spin` is a turn about the contacts' center, as its axis times its radians. `misfit` is the sum
+// of the squared gaps that the step leaves.
+type Step { spin: Point = Point.zero(), shift: Point = Point.zero(), misfit: F64 = 0.0 }
+
+// Whether a motion that may be too weak to count as firm could go without a warning.
+pub fn trusts_weak_motions(min_grip: F64) -> Bool { grip_share * min_grip < firm_grip }
+
+// Makes the firm motions, and given a `min_grip`, the weak ones that hold by it. The result is
+// exact only for small turns, so it has to be repeated.
+pub fn best_motion(contacts: [Contact], min_grip: F64?) -> Pose {
   require not contacts.is_empty()
 
   center = centroid(contacts.map(contact => contact.point))
-  Step { spin, shift } = step_along(split_motions(contacts, firm_grip).held, contacts, center)
-  rotation = renormalized(Quat { parts: [spin.x, spin.y, spin.z, 2.0] })
-  Pose { rotation, shift: center + shift - rotation.apply(center) }
+  weak = if min_grip is some(grip) { weak_step(contacts, center, grip) } else { none }
+  step = weak else step_along(split_motions(contacts, firm_grip).held, contacts, center)
+  rotation = renormalized(Quat { parts: [step.spin.x, step.spin.y, step.spin.z, 2.0] })
+  Pose { rotation, shift: center + step.shift - rotation.apply(center) }
+}
+
+// Returns none unless the gaps clearly call for a weak motion.
+fn weak_step(contacts: [Contact], center: Point, min_grip: F64) -> Step? {
+  if not trusts_weak_motions(min_grip) { return none }
+
+  // The errors in the other normals, as at a corner, would outweigh so little grip.
+  trusted = contacts.filter(contact => contact.patch.tilt_error <= trusted_tilt_error)
+  if trusted.is_empty() { return none }
+
+  weakest = grip_share * needed_grip(trusted, min_grip)
+  var needed = firm_grip, motions = split_motions(trusted, needed)
+  var best: Step? = none, misfit = step_along(motions.held, trusted, center).misfit
+  while needed > weakest and motions.free.any(motion => motion.grip() >= weakest) {
+    needed = max(needed / stage_ratio, weakest)
+    motions = split_motions(trusted, needed)
+    next = step_along(motions.held, trusted, center)
+    if misfit - next.misfit > min_gain * next.misfit / F64(trusted.size) {
+      (best, misfit) = (next, next.misfit)
+    }
+  }
+
+  best
 }
 
 // Returns the mix of these motions that best closes the gaps across the surface.
 fn step_along(held: [Motion], contacts: [Contact], center: Point) -> Step {
-  var pulls = [0.0; 6], stiffnesses = [0.0; 6]
+  var step = Step {}, pulls = [0.0; 6], stiffnesses = [0.0; 6]
   for contact in contacts {
     for normal in contact.patch.shape.normals() {
       gap = normal.dot(contact.partner - contact.point)
+      step.misfit += gap * gap
       for i, motion in held {
         across = normal.dot(velocity(motion, contact.point))
         pulls[i] += across * gap
@@ -40,11 +79,11 @@ fn step_along(held: [Motion], contacts: [Contact], center: Point) -> Step {
     }
   }
 
-  var step = Step { spin: Point.zero(), shift: Point.zero() }
   for i, motion in held {
     size = pulls[i] / stiffnesses[i]
     if motion is :turn(turn) { step.spin += turn.axis * size }
     step.shift += velocity(motion, center) * size
+    step.misfit -= pulls[i] * size
   }
 
   step

@@ -29,7 +29,8 @@ const max_trial_rounds = 10
 const max_glides = 12
 
 // A stage ends after this many rounds, or once a round lowers the score by no more than this share.
-pub data Limits { rounds: Size, tolerance: F64 }
+// The search has to make every motion that holds by `min_grip`.
+pub data Limits { rounds: Size, tolerance: F64, min_grip: F64 }
 
 pub data Refined { best: Pairing, is_converged: Bool }
 
@@ -58,7 +59,7 @@ pub fn refine(
     // The trial that wins has fitted some of its sample's noise, and settling can take many slow
     // rounds to creep back from there.
     if quota.least < quota.most {
-      glided = glide(source, target, first, quota, min(1, limits.rounds))
+      glided = glide(source, target, first, quota, min(1, limits.rounds), limits.min_grip)
       if is_better(glided, first) { first = glided }
     }
 
@@ -78,9 +79,15 @@ pub fn refine(
   settled = settle(source, target.tree, first, quota, limits)
 
   // Gliding can go astray on a cloud that isn't a surface, so it's only kept if it ends up better.
-  glided = glide(source, target, settled.best, quota, min(max_glides, limits.rounds))
+  glides = min(max_glides, limits.rounds)
+  glided = glide(source, target, settled.best, quota, glides, none)
   resettled = settle(source, target.tree, glided, quota, limits)
-  if is_better(resettled.best, settled.best) { resettled } else { settled }
+  firm = if is_better(resettled.best, settled.best) { resettled } else { settled }
+  if not gliding.trusts_weak_motions(limits.min_grip) { return firm }
+
+  // The weak motions come last, so that if they go astray, what the firm ones found isn't lost.
+  crept = glide(source, target, firm.best, quota, glides, limits.min_grip)
+  if is_better(crept, firm.best) { settle(source, target.tree, crept, quota, limits) } else { firm }
 }
 
 // The error breaks a tie between as many pairs, so that the search goes on below the precision.
@@ -161,7 +168,7 @@ fn trial_counts(quota: Quota) -> List<Size> {
 fn approach(source: [Point], target: Surface, start: Pose, quota: Quota, limits: Limits) -> Pose {
   settled =
     settle(source, target.tree, pair_up(source, target.tree, start, quota), quota, limits).best
-  glided = glide(source, target, settled, quota, limits.rounds)
+  glided = glide(source, target, settled, quota, limits.rounds, limits.min_grip)
   if is_better(glided, settled) { glided.pose } else { settled.pose }
 }
 
@@ -201,13 +208,14 @@ fn fitted_pose(source: [Point], target: Tree, current: Pairing) -> Pose {
 }
 
 // Lets the points glide along the surface, until a round moves them by little compared with the
-// error. The error may rise on the way.
+// error. The error may rise on the way. With no `min_grip`, only the firm motions are made.
 fn glide(
   source: [Point],
   target: Surface,
   take first: Pairing,
   quota: Quota,
   rounds: Size,
+  min_grip: F64?,
 ) -> Pairing {
   proved require is_best(first, source, target.tree.points, quota)
   claim is_best(result, source, target.tree.points, quota)
@@ -216,7 +224,7 @@ fn glide(
   var current = first
   for _ in 0..rounds {
     touching = contacts.sample(source, target, current)
-    motion = gliding.best_motion(touching)
+    motion = gliding.best_motion(touching, min_grip)
     current = pair_up(source, target.tree, current.pose.then(motion), quota)
     is_still = touching.all(
       contact => (motion.apply(contact.point) - contact.point).length() <= 0.2 * current.error
