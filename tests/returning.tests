@@ -106,3 +106,10 @@ test "a slope comes back or is warned of, however gentle it is and whatever min_
   // Its least grip is about half its steepness.
   if found.warning() is none or min_grip < 0.2 * steepness { expect_back(found, cloud) }
 }
+
+test "a corridor that starts midway between its sections doesn't end askew" {
+  (source, target) = (sections(20, 0.1, -0.95, 10), sections(40, 0.1, -2.0, 10))
+  start = Pose { rotation: Rotation.about(vec3(0.0, 0.0, 1.0), 0.02) }
+  pose = icp.align(source, target, start, 0.9).pose
+  expect disagreement(pose, Pose { shift: along_x * pose.shift.x }, source) < 0.001
+}
