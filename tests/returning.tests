@@ -113,3 +113,17 @@ test "a corridor that starts midway between its sections doesn't end askew" {
   pose = icp.align(source, target, start, 0.9).pose
   expect disagreement(pose, Pose { shift: along_x * pose.shift.x }, source) < 0.001
 }
+
+test "a corridor comes back, and isn't thrown along its slide, whatever min_grip" (seed: u32) {
+  var rng = random.new(seed)
+  (source, target) = (rng.sample(sections(20, 0.1, -1.0, 10), 300), sections(40, 0.1, -2.0, 10))
+  options = Options { min_grip: 1e-6.pow(rng.float()) }
+
+  // Half of the starts are midway between two sections.
+  rough = nudge(edit rng, 0.04)
+  along = if rng.chance(0.5) { 0.05 } else { rough.shift.x }
+  start = Pose { ..rough, shift: vec3(along, rough.shift.y, rough.shift.z) }
+  pose = icp.align(source, target, start, 0.9, options).pose
+  expect disagreement(pose, Pose { shift: along_x * pose.shift.x }, source) < 0.001
+  expect pose.shift.x.abs() < 0.25
+}
