@@ -3,6 +3,7 @@
 // Pulling each point to its partner also holds it back from moving along the surface, so a scan can
 // settle between the target's samples, some way from the best pose. On a regular grid it nearly
 // always does. Counting only the distance across the surface has no such traps.
+import math
 import extra/space { Quat }
 import ./contacts { Contact }
 import ./freedom { Motion, needed_grip, split_motions }
@@ -22,6 +23,9 @@ const grip_share = 0.6
 const stage_ratio = 3.0
 const min_gain = 20.0
 
+// With this many contacts, chance doesn't put their median pull half a deviation from their mean.
+const tie_probes = 100
+
 // `spin` is a turn about the contacts' center, as its axis times its radians. `misfit` is the sum
 // of the squared gaps that the step leaves.
 type Step { spin: Point = Point.zero(), shift: Point = Point.zero(), misfit: F64 = 0.0 }
@@ -36,9 +40,35 @@ pub fn best_motion(contacts: [Contact], min_grip: F64?) -> Pose {
 
   center = centroid(contacts.map(contact => contact.point))
   weak = if min_grip is some(grip) { weak_step(contacts, center, grip) } else { none }
-  step = weak else step_along(split_motions(contacts, firm_grip).held, contacts, center)
+  step = weak else firm_step(contacts, center)
   rotation = renormalized(Quat { parts: [step.spin.x, step.spin.y, step.spin.z, 2.0] })
   Pose { rotation, shift: center + step.shift - rotation.apply(center) }
+}
+
+fn firm_step(contacts: [Contact], center: Point) -> Step {
+  motions = split_motions(contacts, firm_grip)
+  var step = step_along(motions.held, contacts, center)
+  for motion in motions.free {
+    if tie_break(motion, contacts) is some(size) { step.add(motion, size, center) }
+  }
+
+  step
+}
+
+// A free motion can leave the points midway between a grid's samples. Half are then pulled each
+// way, which would twist the pose. If that's so, this returns how far to go to one side.
+fn tie_break(motion: Motion, contacts: [Contact]) -> F64? {
+  pulls = contacts.first_items(tie_probes).filter_map(contact => {
+    along = velocity(motion, contact.point)
+    pull = along.dot(contact.partner - contact.point) / along.length_squared()
+    if pull.is_finite() { some(pull) } else { none }
+  })
+
+  if pulls.size < tie_probes { return none }
+  mean = math.sum_of(pulls, pull => pull) / F64(pulls.size)
+  variance = math.sum_of(pulls, pull => (pull - mean).powi(2)) / F64(pulls.size)
+  median = pulls.sorted()[pulls.size / 2]
+  if (median - mean).abs() > 0.5 * variance.sqrt() { median } else { none }
 }
 
 // Returns none unless the gaps clearly call for a weak motion.
@@ -81,12 +111,16 @@ fn step_along(held: [Motion], contacts: [Contact], center: Point) -> Step {
 
   for i, motion in held {
     size = pulls[i] / stiffnesses[i]
-    if motion is :turn(turn) { step.spin += turn.axis * size }
-    step.shift += velocity(motion, center) * size
+    step.add(motion, size, center)
     step.misfit -= pulls[i] * size
   }
 
   step
+}
+
+fn Step.add(edit self, motion: Motion, size: F64, center: Point) {
+  if motion is :turn(turn) { @spin += turn.axis * size }
+  @shift += velocity(motion, center) * size
 }
 
 // Returns how a point moves for each length of a slide, or each radian of a turn.
