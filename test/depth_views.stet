@@ -1,5 +1,6 @@
 // Checks the free motions of a depth camera's full-size views, and prints each one that's wrong.
-import icp { Alignment, Point, Pose }
+import icp { Alignment, Point, Pose, Rotation }
+import random { Rng }
 import vectors { vec3 }
 
 // A dead end is a corridor with an end wall.
@@ -52,6 +53,31 @@ fn View.aligns_with_itself(self) -> Bool {
   @scene.has_motions(found, @ahead()) and (is_back or @scene != :dead_end)
 }
 
+// The target is turned any way and stored as F32s. The source is a sample, to save time.
+fn View.aligns_anywhere(self, edit rng: Rng) -> Bool {
+  cloud = @points()
+  rotation = Rotation.about(vec3(rng.normal(), rng.normal(), rng.normal()), 3.0 * rng.float())
+  target = cloud.map(point => rotation.apply(point).to_f32().to_f64())
+  ahead = rotation.apply(@ahead())
+  found = icp.align(rng.sample(cloud, 1000), target, Pose { rotation, shift: ahead * 0.1 }, 0.9)
+  @scene.has_motions(found, ahead)
+}
+
+// No step is over 3.5 cm. Past 40 degrees, so little of a corridor's walls shows that it slides as
+// a floor does.
+fn drawn_view(edit rng: Rng) -> View {
+  (is_floor, coarseness) = (rng.chance(0.5), 0.1.pow(rng.float()))
+  View {
+    scene: if is_floor { :floor } else { :corridor },
+    tilt: (rng.float() * if is_floor { 90.0 } else { 40.0 }).to_radians(),
+    rounding: if rng.chance(0.5) {
+      :even(0.035 * coarseness)
+    } else {
+      :disparity(350.0 / coarseness)
+    },
+  }
+}
+
 const cameras: List<(F64, Rounding)> = [
   (27.0, :even(0.01)),
   (15.0, :disparity(350.0)),
@@ -66,6 +92,12 @@ fn main() -> u8 {
       view = View { scene, tilt: degrees.to_radians(), rounding }
       if not view.aligns_with_itself() { wrong.push(view) }
     }
+  }
+
+  var rng = random.new(1)
+  for _ in 0..120 {
+    view = drawn_view(edit rng)
+    if not view.aligns_anywhere(edit rng) { wrong.push(view) }
   }
 
   for view in wrong { Console.print("wrong: {view}") }
