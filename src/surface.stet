@@ -6,7 +6,7 @@
 import math
 import random
 import vectors { vec3 }
-import ./depth_steps { depth_step }
+import ./depth_steps { Layers, layers_of }
 import ./kd_tree { Tree }
 import ./pose { Point }
 import ./repeats { without_repeats }
@@ -54,8 +54,8 @@ pub fn Shape.normals(self) -> List<Point> {
 }
 
 // `tree` has all of the cloud's points. `merged` has them without their repeats, if there are any.
-// `step` is what their depths were rounded to, and has a length of 0 if they weren't.
-pub type Surface { pub readonly tree: Tree, merged: Tree?, samples: List<Tree>, step: Point }
+// `layers` has the steps that their depths were rounded to, if they were.
+pub type Surface { pub readonly tree: Tree, merged: Tree?, samples: List<Tree>, layers: Layers? }
 
 pub fn Surface.new(points: [Point]) -> Surface {
   require not points.is_empty()
@@ -65,8 +65,8 @@ pub fn Surface.new(points: [Point]) -> Surface {
   merged = without_repeats(tree)
   spots = merged else tree
   samples = samples_of(spots.points)
-  step = depth_step(spots) else Point.zero()
-  Surface { tree, merged, samples, step }
+  layers = layers_of(spots)
+  Surface { tree, merged, samples, layers }
 }
 
 // Every fourth point of a scan could be a few of its columns, so the samples are random. The seed
@@ -86,15 +86,16 @@ pub fn Surface.spots(self) -> read Tree { @merged else @tree }
 
 // Returns the smallest patch that can be trusted, or else the one with the least error.
 pub fn Surface.patch_at(self, point: Point) -> Patch {
-  var best = fit_near(@spots(), point, @step)
-  is_terrace = best.shape is :sheet(normal) and @is_along_step(normal)
+  step = @layers?.step_at(point) else Point.zero()
+  var best = fit_near(@spots(), point, step)
+  is_terrace = best.shape is :sheet(normal) and is_along(normal, step)
   for sample in @samples {
     if best.doubt() <= trusted_tilt_error { break }
-    wider = fit_near(sample, point, @step)
+    wider = fit_near(sample, point, step)
 
     // A corridor's sections are flat layers too, so its end wall is doubted as a terrace. From far
     // enough the whole corridor looks like a wire, which says nothing of that wall.
-    if is_terrace and wider.shape is :curve(first, second) and @is_along_step(first.cross(second)) {
+    if is_terrace and wider.shape is :curve(first, second) and is_along(first.cross(second), step) {
       continue
     }
 
@@ -105,8 +106,8 @@ pub fn Surface.patch_at(self, point: Point) -> Patch {
 }
 
 // Whether a direction is within 45 degrees of the step. With no step, none is.
-fn Surface.is_along_step(self, direction: Point) -> Bool {
-  direction.dot(@step).abs() > direction.cross(@step).length()
+fn is_along(direction: Point, step: Point) -> Bool {
+  direction.dot(step).abs() > direction.cross(step).length()
 }
 
 // Returns the points of the smallest patch, nearest first.
