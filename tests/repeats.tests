@@ -1,8 +1,9 @@
 // Tests of the warning for a target that has the same spots several times over.
 import icp { Point, Pose }
-import random
+import random { Rng }
+import vectors { vec3 }
 import ./forms { Form }
-import ./shapes { nudge, random_point }
+import ./shapes { is_parallel, nudge, random_point }
 
 fn repeated(points: [Point], times: Size) -> List<Point> {
   points.flat_map(point => List.filled(times, point))
@@ -41,4 +42,29 @@ test "measuring each spot several times doesn't change a surface's free motions"
   target = repeated(form.scan(edit rng, 500, 0.0), times)
     .map(spot => spot + random_point(edit rng) * noise)
   form.expect_symmetry(edit rng, form.scan(edit rng, 300, noise), target, 0.9)
+}
+
+// Eight treads and eight risers of 0.2, which rise along x and are 2 wide.
+fn stairs(edit rng: Rng, size: Size) -> List<Point> {
+  List.filled_by(size, _ => {
+    (along, y) = (3.2 * rng.float(), 2.0 * rng.float())
+    (step, rest) = ((along / 0.4).floor(), along.floor_mod(0.4))
+    vec3(0.2 * step + min(rest, 0.2), y, 0.2 * step + max(rest - 0.2, 0.0))
+  })
+}
+
+fn expect_slide_along_y(source: [Point], target: [Point]) {
+  free = icp.align(source, target, Pose { shift: vec3(0.0, 0.15, 0.0) }, 0.9).free_motions
+  expect free.any(motion => {
+    motion is :slide(slide) and is_parallel(slide.direction, vec3(0.0, 1.0, 0.0), 5.0.to_radians())
+  })
+}
+
+test "stairs can slide although some of their spots were measured twice" {
+  set_time_limit(300s)
+  (repeats, noise) = each((750, 1e-6), (1500, 1e-6), (750, 0.0005))
+  var rng = random.new(each(0..20))
+  (source, target) = (stairs(edit rng, 3000), stairs(edit rng, 3000))
+  again = target[..repeats].map(spot => spot + random_point(edit rng) * noise)
+  expect_slide_along_y(source, target + again)
 }
