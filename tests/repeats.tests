@@ -68,3 +68,28 @@ test "stairs can slide although some of their spots were measured twice" {
   again = target[..repeats].map(spot => spot + random_point(edit rng) * noise)
   expect_slide_along_y(source, target + again)
 }
+
+// Measures any share of the spots again, up to 60 times each. The noise may be along one ray.
+fn partly_repeated(edit rng: Rng, spots: [Point]) -> List<Point> {
+  times = 60.0.pow(rng.float()).to_int_clamped(1, 60)
+  count = 1 + rng.below(min(spots.size, 2 * spots.size / times))
+  (noise, is_along_ray) = (0.0005 * 0.001.pow(rng.float()), rng.chance(0.5))
+  ray = random_point(edit rng).normalize() else panic("a direction of length 0")
+  spots + repeated(spots[..count], times).map(spot => {
+    spot + (if is_along_ray { ray * rng.normal() } else { random_point(edit rng) }) * noise
+  })
+}
+
+test "stairs can slide whatever share of their spots is repeated, and however often" (seed: u32) {
+  var rng = random.new(seed)
+  target = partly_repeated(edit rng, stairs(edit rng, 3000))
+  expect_slide_along_y(rng.sample(target, 300), target)
+}
+
+test "repeating any share of the spots doesn't change a surface's free motions" (seed: u32) {
+  var rng = random.new(seed)
+  surfaces = Form.all.filter(form => form != :wire)
+  (form, noise) = (surfaces[rng.below(surfaces.size)], 0.005 * rng.float())
+  target = partly_repeated(edit rng, form.scan(edit rng, 1000, noise))
+  form.expect_symmetry(edit rng, form.scan(edit rng, 300, noise), target, 0.9)
+}
