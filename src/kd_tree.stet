@@ -210,6 +210,7 @@ pub fn Tree.nearest_points(self, query: Point, count: Size) -> List<Point> {
   require count >= 1
 
   var found = List<Neighbor>()
+  found.reserve(count)
   @gather(@nodes.size - 1, query, count, edit found)
   found.map(neighbor => @points[neighbor.index])
 }
@@ -218,27 +219,32 @@ pub fn Tree.nearest_points(self, query: Point, count: Size) -> List<Point> {
 // allow(may-not-terminate): a child has half of its parent's entries.
 fn Tree.gather(self, at: Size, query: Point, count: Size, edit found: List<Neighbor>) {
   node = @nodes[at]
-  if found.size == count
-      and node.bounds.squared_distance(query) >= found[count - 1].squared_distance {
-    return
-  }
-
   (left, right) = node.children else {
     for entry in @entries[node.start..node.end] {
       gap = squared_distance(query, entry.point)
       if found.size == count and gap >= found[count - 1].squared_distance { continue }
-      place = found.partition_point(neighbor => neighbor.squared_distance <= gap)
-      found.insert(place, Neighbor { index: entry.index, squared_distance: gap })
-      found.truncate(count)
+      neighbor = Neighbor { index: entry.index, squared_distance: gap }
+      if found.size < count { found.push(neighbor) }
+      var place = found.size - 1
+      while place > 0 and found[place - 1].squared_distance > gap {
+        found[place] = found[place - 1]
+        place -= 1
+      }
+
+      found[place] = neighbor
     }
 
     return
   }
 
-  is_left_nearer =
-    @nodes[left].bounds.squared_distance(query) <= @nodes[right].bounds.squared_distance(query)
-  @gather(if is_left_nearer { left } else { right }, query, count, edit found)
-  @gather(if is_left_nearer { right } else { left }, query, count, edit found)
+  to_left = @nodes[left].bounds.squared_distance(query)
+  to_right = @nodes[right].bounds.squared_distance(query)
+  var children = [(left, to_left), (right, to_right)]
+  if to_right < to_left { children.reverse() }
+  for (child, gap) in children {
+    if found.size == count and gap >= found[count - 1].squared_distance { return }
+    @gather(child, query, count, edit found)
+  }
 }
 
 // Returns the index of the nearest point among those whose index is wanted.
