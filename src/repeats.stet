@@ -7,6 +7,7 @@ import parallel
 import random
 import ./kd_tree { Tree }
 import ./pose { Point, PointKey, key_of }
+import ./surface { patch_size }
 
 // A point is in a group if all other points are over this many times as far from it as the group's.
 const gap_ratio = 2.5
@@ -17,6 +18,10 @@ const min_spots = 200
 // Groups are looked for at this many points, and up to this size, which bounds the work.
 const probes = 200
 const max_group_size = 1000
+
+// Points are one spot if they're closer than this share of a patch's reach. No even scan's are, not
+// even at the end of a line.
+const spot_share = 1.0 / F64(patch_size)
 
 // `reach` is the distance from a probe to the farthest point of its group.
 type Group { size: Size, reach: F64 }
@@ -84,3 +89,34 @@ fn group_around(cloud: Tree, point: Point) -> Group? {
 
   none
 }
+
+// Returns the points of a patch, nearest first. Repeats that are too rare in the whole cloud to
+// have been merged can still be most of one. Farther spots then take their place.
+pub fn nearest_spots(cloud: Tree, point: Point) -> List<Point> {
+  points = cloud.nearest_points(point, patch_size)
+  half = points.size / 2
+  if first_spots(points, half, spot_share).size == half { return points }
+
+  for size in [3 * patch_size, 10 * patch_size, 30 * patch_size] {
+    spots = first_spots(cloud.nearest_points(point, size), patch_size, spot_share)
+    if spots.size == patch_size { return spots }
+  }
+
+  points
+}
+
+// Returns up to `count` of a patch's points, leaving out each one that's within this share of the
+// patch's reach from an earlier one.
+pub fn first_spots(points: [Point], count: Size, share: F64) -> List<Point> {
+  squared_width = (share * reach_of(points)).powi(2)
+  var spots = List<Point>()
+  spots.reserve(count)
+  for point in points {
+    if spots.size == count { break }
+    if spots.all(spot => (spot - point).length_squared() >= squared_width) { spots.push(point) }
+  }
+
+  spots
+}
+
+fn reach_of(points: [Point]) -> F64 { (points[points.size - 1] - points[0]).length() }

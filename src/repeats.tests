@@ -1,5 +1,5 @@
 import vectors { vec3 }
-import /tests/shapes { hills, random_point, scan }
+import /tests/shapes { grid, hills, plane, random_point, scan }
 
 test "a cloud that has each spot once is left alone" (seed: u32, is_line: Bool) {
   var rng = random.new(seed)
@@ -16,4 +16,17 @@ test "many groups become a point each, and a few are left as objects" {
 
   spots = without_repeats(Tree(cloud))?.points.size
   expect if groups < 200 { spots is none } else { spots is some(count) and 250 <= count <= 275 }
+}
+
+test "a patch that's mostly one spot is filled with other spots" {
+  var rng = random.new(1)
+  repeats = List.filled_by(each(15, 20), _ => random_point(edit rng) * 0.0001)
+  spots = nearest_spots(Tree(grid(20, plane) + repeats), Point.zero())
+  expect spots.size == patch_size and spots.count(spot => spot.length() < 0.05) == 1
+}
+
+test "an even line's patch is left alone, even at its end" {
+  line = Tree(List.filled_by(100, i => vec3(F64(i), 0.0, 0.0)))
+  point = line.points[each(0, 50)]
+  expect nearest_spots(line, point) == line.nearest_points(point, patch_size)
 }

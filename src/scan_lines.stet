@@ -12,6 +12,7 @@ import random
 import ./contacts { Contact }
 import ./kd_tree { Tree }
 import ./pose { Point }
+import ./repeats { first_spots }
 import ./rigid_fit { centroid }
 import ./strays { fair_tilt_error, surface_patch }
 import ./surface { Frame, Patch, Surface, axes_around, line_ratio, sheet_at, trusted_tilt_error }
@@ -38,6 +39,10 @@ const min_patch_size = 12
 // Where lines are close together, only part of a patch is on one. Each row has a number of points
 // and their `line_ratio`, which an even scan meets by chance about once in a thousand tries.
 const short_strokes = [(8, 0.03), (5, 0.002)]
+
+// Two or three spots with their repeats would pass for so short a stroke. So its points have to be
+// this share of the patch's reach apart, as they are when a line runs right through a patch.
+const min_stroke_spacing = 1.0 / 13.0
 
 // Neighboring lines are looked for at one in `thinning` of the points, or at least this many.
 const min_sample_size = 4096
@@ -136,8 +141,9 @@ fn stroke_at(target: Surface, point: Point) -> Stroke? {
     }
 
     if widenings > 0 { continue }
+    spots = first_spots(points, short_strokes[0].0, min_stroke_spacing)
     for (size, ratio) in short_strokes {
-      if points.size >= size and stroke_of(points[..size], ratio) is some(stroke) { return stroke }
+      if spots.size >= size and stroke_of(spots[..size], ratio) is some(stroke) { return stroke }
     }
   }
 

@@ -9,7 +9,7 @@ import vectors { vec3 }
 import ./depth_steps { Layers, layers_of }
 import ./kd_tree { Tree }
 import ./pose { Point }
-import ./repeats { without_repeats }
+import ./repeats { nearest_spots, without_repeats }
 import ./rigid_fit { centroid }
 import ./symmetric { Axis, Symmetric, axes_of, parts_of }
 
@@ -111,9 +111,7 @@ fn is_along(direction: Point, step: Point) -> Bool {
 }
 
 // Returns the points of the smallest patch, nearest first.
-pub fn Surface.smallest_patch(self, point: Point) -> List<Point> {
-  @spots().nearest_points(point, patch_size)
-}
+pub fn Surface.smallest_patch(self, point: Point) -> List<Point> { nearest_spots(@spots(), point) }
 
 // Returns how far the surface is taken to reach from one of its points, which is a few spacings.
 pub fn Surface.reach_at(self, point: Point) -> F64 {
@@ -124,7 +122,7 @@ pub fn Surface.reach_at(self, point: Point) -> F64 {
 // Returns the points of the patch that's been widened so many times, nearest first.
 pub fn Surface.points_near(self, point: Point, widenings: Size) -> List<Point>? {
   if widenings == 0 { return @smallest_patch(point) }
-  (try @samples.get(widenings - 1)).nearest_points(point, patch_size)
+  nearest_spots(try @samples.get(widenings - 1), point)
 }
 
 // Returns the principal axes of the points about their center, shortest first.
@@ -136,7 +134,7 @@ pub fn axes_around(points: [Point]) -> [Axis; 3] {
 }
 
 fn fit_near(tree: Tree, point: Point, step: Point) -> Patch {
-  neighbors = tree.nearest_points(point, patch_size)
+  neighbors = nearest_spots(tree, point)
   [thin, middle, long] = axes_around(neighbors)
   spread = long.value / F64(neighbors.size)
 
