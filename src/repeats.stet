@@ -23,6 +23,9 @@ const max_group_size = 1000
 // even at the end of a line.
 const spot_share = 1.0 / F64(patch_size)
 
+// This many of the probes that may be in crowds are looked at closely.
+const crowd_probes = 8
+
 // `reach` is the distance from a probe to the farthest point of its group.
 type Group { size: Size, reach: F64 }
 
@@ -63,13 +66,16 @@ fn thinned(cloud: Tree) -> Tree? {
   Tree(kept.filter_map(point => point))
 }
 
-// Returns none unless the cloud is made of groups. Those that stand apart give the width of the
-// rest, which run together where the scan is dense.
 fn spot_width(cloud: Tree) -> F64? {
   var rng = random.new(0)
-  groups = parallel
-    .map(rng.sample(cloud.points, probes), point => group_around(cloud, point))
-    .filter_map(group => group)
+  sample = rng.sample(cloud.points, probes)
+  group_width(cloud, sample) else crowd_width(cloud, sample)
+}
+
+// Returns none unless the cloud is made of groups. Those that stand apart give the width of the
+// rest, which run together where the scan is dense.
+fn group_width(cloud: Tree, sample: [Point]) -> F64? {
+  groups = parallel.map(sample, point => group_around(cloud, point)).filter_map(group => group)
 
   // Of points that are scattered along a line, about half are in a group by chance, and one in 25
   // is in a group of five or more.
@@ -88,6 +94,28 @@ fn group_around(cloud: Tree, point: Point) -> Group? {
   }
 
   none
+}
+
+// A crowd is a spot with enough points to fill a patch, so only the rest of the cloud can show how
+// small it is. This returns none unless most of the patches that are that small are crowds.
+fn crowd_width(cloud: Tree, sample: [Point]) -> F64? {
+  patches = parallel.map(sample, point => cloud.nearest_points(point, patch_size))
+
+  // The crowds may have most of the points, so this goes by one of the widest patches.
+  width = spot_share * patches.map(patch => reach_of(patch)).sorted()[sample.size * 19 / 20]
+  tiny = patches.filter(patch => reach_of(patch) < width)
+  if (sample.size - tiny.size) * cloud.points.size < min_spots * sample.size { return none }
+
+  suspects = tiny.first_items(crowd_probes)
+  reaches = suspects.filter_map(patch => crowd_reach(cloud, patch[0], width))
+  if reaches.size * 4 < suspects.size * 3 { none } else { 2.0 * try reaches.max() }
+}
+
+// Returns none unless the points that are within `width` of this one stand apart from all others.
+fn crowd_reach(cloud: Tree, point: Point, width: F64) -> F64? {
+  distances = cloud.nearest_points(point, max_group_size + 1).map(other => (other - point).length())
+  size = try distances.find_where(distance => distance > width)
+  if distances[size] > gap_ratio * distances[size - 1] { distances[size - 1] } else { none }
 }
 
 // Returns the points of a patch, nearest first. Repeats that are too rare in the whole cloud to

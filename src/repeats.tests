@@ -30,3 +30,13 @@ test "an even line's patch is left alone, even at its end" {
   point = line.points[each(0, 50)]
   expect nearest_spots(line, point) == line.nearest_points(point, patch_size)
 }
+
+test "a few crowded spots become a point each, but a finely scanned part is left alone" {
+  var rng = random.new(1)
+  floor = grid(20, plane)
+  crowds = List.filled_by(300, i => floor[100 * (i % 3)] + random_point(edit rng) * 0.0001)
+  expect without_repeats(Tree(floor + crowds))?.points.size == floor.size
+
+  fine = grid(40, (u, v) => vec3(0.03 * u, 0.03 * v, 0.5))
+  expect without_repeats(Tree(floor + fine)) is none
+}
