@@ -84,8 +84,8 @@ test "a range keeps the number of pairs that's best where the source stays" {
 }
 
 // A start that's a little askew, and leaves the corridor's middle 24 cm along from where it was.
-fn askew() -> Pose {
-  rotation = Rotation.about(vec3(0.0, 0.0, 1.0), 0.02)
+fn askew(radians: F64 = 0.02) -> Pose {
+  rotation = Rotation.about(vec3(0.0, 0.0, 1.0), radians)
   Pose { rotation, shift: vec3(4.99, 0.0, 0.0) - rotation.apply(vec3(4.75, 0.0, 0.0)) }
 }
 
@@ -98,6 +98,15 @@ test "the start itself is given if it has a lower error than the shifted pose" {
   found = icp.align(corridor(), corridor(), askew(), 1.0, options)
   expect found.pose == askew() and found.error == at_start
   expect found.is_converged and found.free_motions is [slide] and is_slide_along_x(slide)
+}
+
+test "the warning says when staying gave the start" {
+  found = icp.align(corridor(), corridor(), askew(0.05), 1.0, staying)
+  expect found.pose == askew(0.05)
+  expect found.pairs.size == 20_800 and found.error.to_fixed(3) == "0.231"
+  expect found.free_motions is [slide] and is_slide_along_x(slide)
+  expect found.warning()
+    == "the pose isn't certain: it can {found.free_motions[0]}; the pose is your start, uncorrected, because staying on slides would have fitted worse"
 }
 
 test "the start itself is given if another number of pairs scores better there" {
