@@ -68,13 +68,20 @@ pub data Alignment {
   pile: Pile? = none,
   // Whether the range allowed several numbers of pairs, and the lowest won.
   may_overlap_less: Bool = false,
+  // Whether the search moved the pose, but staying on slides gave the start in its place, since the
+  // shifted pose would have fitted worse.
+  fell_back_to_start: Bool = false,
 }
 
 // Says in words why the pose shouldn't be taken as it is, or returns none if there's no such
 // reason.
 pub fn Alignment.warning(self) -> Text? {
   claim (result is none)
-    == (@free_motions.is_empty() and @is_converged and @pile is none and not @may_overlap_less)
+    == (@free_motions.is_empty()
+      and @is_converged
+      and @pile is none
+      and not @may_overlap_less
+      and not @fell_back_to_start)
 
   var reasons = @free_motions.map(motion => "it can {motion}")
   if not @is_converged {
@@ -341,6 +348,36 @@ pub proof fn staying_only_shifts(
         and stayed.is_converged == free.is_converged
         and (identical(stayed.pose, start) or identical(stayed.pose.rotation, free.pose.rotation))
         and if not free.free_motions.any(motion => motion is :slide(_)) { identical(stayed, free) }
+    }
+  }
+}
+
+// The search's correction is never thrown away without the flag, nor is the flag raised without
+// that.
+pub proof fn falling_back_is_flagged(
+  source: [Point],
+  target: [Point],
+  start: Pose,
+  least: F64,
+  most: F64,
+  options: Options,
+) {
+  spec off = Options { ..options, stay_on_slides: false }
+  claim if align_between(source, target, start, least, most, options) returns stayed {
+    if align_between(source, target, start, least, most, off) returns free {
+      is_shifted = options.stay_on_slides
+        and free.pose != start
+        and free.free_motions.any(motion => motion is :slide(_))
+      if stayed.fell_back_to_start {
+        is_shifted and identical(stayed.pose, start)
+      } else if is_shifted {
+        identical(
+          stayed.pose,
+          staying.shifted_back(source, start, free.pose, free.pairs, free.free_motions),
+        )
+      } else {
+        identical(stayed.pose, free.pose)
+      }
     }
   }
 }

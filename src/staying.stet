@@ -31,7 +31,12 @@ pub fn stay(
 
   if found.pose == start or not free_motions.any(motion => motion is :slide(_)) { return found }
 
-  shifted = pair_up(source, target, shifted_back(source, start, found, free_motions), quota)
+  shifted = pair_up(
+    source,
+    target,
+    shifted_back(source, start, found.pose, found.pairs, free_motions),
+    quota,
+  )
   at_start = pair_up(source, target, start, quota)
   proof beats_start(at_start, source, target.points, quota)
   if shifted.score < at_start.score { return shifted }
@@ -45,15 +50,21 @@ pub fn stay(
 
 // Puts the middle of the kept points as far along each slide as the start does. The slides are at
 // right angles to each other, so a shift along one doesn't undo another.
-fn shifted_back(source: [Point], start: Pose, found: Pairing, free_motions: [Motion]) -> Pose {
-  middle = centroid(found.pairs.map(pair => source[pair.source]))
-  way_back = start.apply(middle) - found.pose.apply(middle)
-  var shift = found.pose.shift
+pub fn shifted_back(
+  source: [Point],
+  start: Pose,
+  found: Pose,
+  pairs: [Pair],
+  free_motions: [Motion],
+) -> Pose {
+  middle = centroid(pairs.map(pair => source[pair.source]))
+  way_back = start.apply(middle) - found.apply(middle)
+  var shift = found.shift
   for motion in free_motions {
     if motion is :slide(slide) { shift += slide.direction * slide.direction.dot(way_back) }
   }
 
-  Pose { ..found.pose, shift }
+  Pose { ..found, shift }
 }
 
 // No allowed number of pairs scores better at the start, nor has the start a lower error with as
