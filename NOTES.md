@@ -1,12 +1,5 @@
 # Notes
 
-## Open question
-**May staying on slides give a worse fit than the start?** Shifting back can raise the error or the
-score over the start's, as when a start that's slightly turned lies closer to the target's scan
-lines than a straight one. Rules 2 and 9 forbid that, so on just those inputs the pose is the start
-itself. That keeps rule 11 too, but gives up the rotation and the rest of the shift that the search
-found. To get the shifted pose every time, rules 2 and 9 would need an exception.
-
 ## Rules that must always hold
 1. My cloud is only ever turned and shifted. It's never mirrored, stretched or shrunk.
 2. The overlap that I'm given is that of my pairs. At that overlap, the trimmed error of my pose is
@@ -23,8 +16,8 @@ found. To get the shifted pose every time, rules 2 and 9 would need an exception
    in lines, whether or not the two scans' lines coincide, within those same limits. Points that the
    search dropped hold nothing.
 8. I get no warning only if there's no free motion, the search converged, no one point of my source
-   has 20 or more of the kept pairs and over a twentieth of them, and my number of pairs isn't the
-   lowest of several that my range allows.
+   has 20 or more of the kept pairs and over a twentieth of them, my number of pairs isn't the
+   lowest of several that my range allows, and staying on slides didn't fall back to my start.
 9. No number that my range allows scores better than my result, either at the pose that I get or at
    my start. Of those that tie at my pose, I get the largest.
 10. A range that allows just one number gives the same answer as that single overlap.
@@ -35,6 +28,8 @@ found. To get the shifted pose every time, rules 2 and 9 would need an exception
 13. From a nearby start, a clean surface that's aligned with itself comes back along every motion
     that I'm not warned of, however long it is and whatever my `min_grip`, within the limits that
     README.md gives.
+14. I'm told just when staying on slides gave me my start in place of the shifted pose. It does so
+    whenever that pose would fit worse, since rules 2 and 9 have no exception.
 
 ## Other rules that a user would notice
 - The number of pairs is the overlap's share of the source, rounded to the nearest whole number,

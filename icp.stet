@@ -11,7 +11,7 @@ import ./src/pose
 import ./src/refining
 import ./src/scan_lines
 import ./src/scoring { Quota, overlap_of }
-import ./src/staying
+import ./src/staying { Stayed }
 import ./src/strays
 import ./src/surface { Surface }
 
@@ -91,6 +91,12 @@ pub fn Alignment.warning(self) -> Text? {
   if @pile is some(pile) { reasons.push("{pile}") }
   if @may_overlap_less {
     reasons.push("the clouds may overlap less than the range allows")
+  }
+
+  if @fell_back_to_start {
+    reasons.push(
+      "the pose is your start, uncorrected, because staying on slides would have fitted worse"
+    )
   }
 
   if reasons.is_empty() { none } else { "the pose isn't certain: {reasons.join("; ")}" }
@@ -295,10 +301,10 @@ pub fn align_between(
   // The lines are bridged last, since sifting can take a section's own plane for a face.
   sifted = strays.sift(touching, surface)
   free_motions = freedom.free_motions(scan_lines.bridge(sifted, surface, lines), options.min_grip)
-  best = if options.stay_on_slides {
+  Stayed { best, fell_back } = if options.stay_on_slides {
     staying.stay(source, surface.tree, start, refined.best, free_motions, quota)
   } else {
-    refined.best
+    Stayed { best: refined.best }
   }
 
   proof scoring.overlap_rounds_back(best.pairs.size, source.size)
@@ -313,6 +319,7 @@ pub fn align_between(
     is_converged: refined.is_converged,
     pile: piles.largest(source, best.pairs),
     may_overlap_less: best.pairs.size == least_count < most_count,
+    fell_back_to_start: fell_back,
   }
 }
 

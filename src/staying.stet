@@ -9,6 +9,9 @@ import ./refining { beats_start, improves_on }
 import ./rigid_fit { centroid }
 import ./scoring { Quota }
 
+// `fell_back` says that the start was given in place of the shifted pose.
+pub data Stayed { best: Pairing, fell_back: Bool = false }
+
 // Returns the pairing at the pose that was found, once that's been shifted back along its slides.
 // No answer may fit worse than the start, so if that one would, this returns the start's.
 pub fn stay(
@@ -18,34 +21,44 @@ pub fn stay(
   take found: Pairing,
   free_motions: [Motion],
   quota: Quota,
-) -> Pairing {
+) -> Stayed {
   proved require is_best(found, source, target.points, quota)
   proved require improves_on(found, start, source, target.points, quota)
-  claim is_best(result, source, target.points, quota)
-  claim improves_on(result, start, source, target.points, quota)
-    or is_as_good_as(result, start, source, target.points, quota)
-  claim identical(result.pose, start) or identical(result.pose.rotation, (old found).pose.rotation)
+  claim is_best(result.best, source, target.points, quota)
+  claim improves_on(result.best, start, source, target.points, quota)
+    or is_as_good_as(result.best, start, source, target.points, quota)
+  claim identical(result.best.pose, start)
+    or identical(result.best.pose.rotation, (old found).pose.rotation)
   claim if (old found).pose == start or not free_motions.any(motion => motion is :slide(_)) {
-    identical(result, old found)
+    identical(result.best, old found) and not result.fell_back
+  } else if result.fell_back {
+    identical(result.best.pose, start)
+  } else {
+    identical(
+      result.best.pose,
+      shifted_back(source, start, (old found).pose, (old found).pairs, free_motions),
+    )
   }
 
-  if found.pose == start or not free_motions.any(motion => motion is :slide(_)) { return found }
+  if found.pose == start or not free_motions.any(motion => motion is :slide(_)) {
+    return Stayed { best: found }
+  }
 
-  shifted = pair_up(
-    source,
-    target,
-    shifted_back(source, start, found.pose, found.pairs, free_motions),
-    quota,
-  )
+  pose = shifted_back(source, start, found.pose, found.pairs, free_motions)
+  shifted = pair_up(source, target, pose, quota)
   at_start = pair_up(source, target, start, quota)
   proof beats_start(at_start, source, target.points, quota)
-  if shifted.score < at_start.score { return shifted }
-  if shifted.score != at_start.score { return at_start }
+  if shifted.score < at_start.score { return Stayed { best: shifted } }
+  if shifted.score != at_start.score { return Stayed { best: at_start, fell_back: true } }
 
   // Scores can tie although the errors differ, as they do under the precision.
   as_many = pair_up(source, target, start, Quota.exactly(shifted.pairs.size))
   proof errors_agree(as_many.pairs, source, target.points, start)
-  if shifted.error <= as_many.error { shifted } else { at_start }
+  if shifted.error <= as_many.error {
+    Stayed { best: shifted }
+  } else {
+    Stayed { best: at_start, fell_back: true }
+  }
 }
 
 // Puts the middle of the kept points as far along each slide as the start does. The slides are at

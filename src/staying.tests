@@ -8,5 +8,6 @@ test "the start only wins if it fits strictly better than the shifted pose" {
 
   (start_y, y) = each((-1.5, 1.0), (-1.0, 1.0), (-0.5, -0.5))
   start = Pose { shift: vec3(2.0, start_y, 0.0) }
-  expect stay(origin, Tree(origin), start, found, [slide], quota).pose.shift == vec3(2.0, y, 0.0)
+  stayed = stay(origin, Tree(origin), start, found, [slide], quota)
+  expect stayed.best.pose.shift == vec3(2.0, y, 0.0) and stayed.fell_back == (y == start_y)
 }

@@ -158,7 +158,8 @@ fn check_staying(
     none
   })
 
-  if slides.is_empty() {
+  expect not free.fell_back_to_start
+  if slides.is_empty() or free.pose == start {
     expect found == free
     return
   }
@@ -169,13 +170,14 @@ fn check_staying(
   }
 
   shifted = plain.stayed(free.pose, start, middle, slides)
-  if found.pose != start {
+  if not found.fell_back_to_start {
     expect found.pose.rotation == free.pose.rotation
       and is_close(found.pose.shift, shifted.shift, 1e-12)
     return
   }
 
   // The start is only given if the shifted pose fits no better, up to rounding.
+  expect found.pose == start
   scores = plain.scores(source, target, shifted, options.precision)
   count = plain.best_count(scores, least, most)
   expect found.score < scores[count - 1]

@@ -96,17 +96,38 @@ test "the start itself is given if it has a lower error than the shifted pose" {
   // Under a coarse precision, the two poses have the same score.
   options = Options { ..staying, precision: each(1e-6, 1.0) }
   found = icp.align(corridor(), corridor(), askew(), 1.0, options)
-  expect found.pose == askew() and found.error == at_start
+  expect found.pose == askew() and found.error == at_start and found.fell_back_to_start
   expect found.is_converged and found.free_motions is [slide] and is_slide_along_x(slide)
 }
 
 test "the warning says when staying gave the start" {
   found = icp.align(corridor(), corridor(), askew(0.05), 1.0, staying)
-  expect found.pose == askew(0.05)
+  expect found.pose == askew(0.05) and found.fell_back_to_start
   expect found.pairs.size == 20_800 and found.error.to_fixed(3) == "0.231"
   expect found.free_motions is [slide] and is_slide_along_x(slide)
   expect found.warning()
     == "the pose isn't certain: it can {found.free_motions[0]}; the pose is your start, uncorrected, because staying on slides would have fitted worse"
+}
+
+test "the start is flagged with a lower overlap or a range too" {
+  (least, most) = each((0.7, 0.7), (0.3, 1.0))
+  found = icp.align_between(corridor(), corridor(), askew(0.05), least, most, staying)
+  expect found.pose == askew(0.05) and found.fell_back_to_start
+  expect found.warning() is some(text) and text.ends_with("would have fitted worse")
+}
+
+test "the start isn't flagged unless it took the place of a shifted pose" {
+  (start, options) = each(
+    (askew(0.05), Options {}),
+    (askew(0.05), Options { ..staying, max_iterations: 0 }),
+    (Pose {}, staying),
+    (shift_of(0.2, 0.1, 0.05), staying),
+  )
+
+  found = icp.align(corridor(), corridor(), start, 1.0, options)
+  expect not found.fell_back_to_start
+  expect found.warning() is some(text) and not text.contains("start")
+  if start == Pose {} { expect found.pose == start }
 }
 
 test "the start itself is given if another number of pairs scores better there" {
@@ -121,7 +142,7 @@ test "the start itself is given if another number of pairs scores better there" 
   expect shifted < icp.trimmed_error(source, floor(4), start, free.overlap)
 
   found = icp.align_between(source, floor(4), start, 0.1, 1.0, staying)
-  expect found.pose == start and found.pairs.size == patch.size
+  expect found.pose == start and found.pairs.size == patch.size and found.fell_back_to_start
 }
 
 test "a point that the source repeats counts in the middle each time" {
