@@ -30,9 +30,6 @@ const tie_probes = 100
 // of the squared gaps that the step leaves.
 type Step { spin: Point = Point.zero(), shift: Point = Point.zero(), misfit: F64 = 0.0 }
 
-// Whether a motion that may be too weak to count as firm could go without a warning.
-pub fn trusts_weak_motions(min_grip: F64) -> Bool { grip_share * min_grip < firm_grip }
-
 // Makes the firm motions, and given a `min_grip`, the weak ones that hold by it. The result is
 // exact only for small turns, so it has to be repeated.
 pub fn best_motion(contacts: [Contact], min_grip: F64?) -> Pose {
@@ -71,15 +68,25 @@ fn tie_break(motion: Motion, contacts: [Contact]) -> F64? {
   if (median - mean).abs() > 0.5 * variance.sqrt() { median } else { none }
 }
 
-// Returns none unless the gaps clearly call for a weak motion.
-fn weak_step(contacts: [Contact], center: Point, min_grip: F64) -> Step? {
-  if not trusts_weak_motions(min_grip) { return none }
+// Whether some motion may be too weak to count as firm, and yet could go without a warning.
+pub fn has_weak_motion(contacts: [Contact], min_grip: F64) -> Bool {
+  (trusted, weakest) = weak_limits(contacts, min_grip) else return false
+  split_motions(trusted, firm_grip / grip_share).free.any(motion => motion.grip() >= weakest)
+}
+
+// Returns the contacts that can show a weak motion, and the least grip that one needs. It's none if
+// every weak motion is warned of.
+fn weak_limits(contacts: [Contact], min_grip: F64) -> (List<Contact>, F64)? {
+  if grip_share * min_grip >= firm_grip { return none }
 
   // The errors in the other normals, as at a corner, would outweigh so little grip.
   trusted = contacts.filter(contact => contact.patch.tilt_error <= trusted_tilt_error)
-  if trusted.is_empty() { return none }
+  if trusted.is_empty() { none } else { (trusted, grip_share * needed_grip(trusted, min_grip)) }
+}
 
-  weakest = grip_share * needed_grip(trusted, min_grip)
+// Returns none unless the gaps clearly call for a weak motion.
+fn weak_step(contacts: [Contact], center: Point, min_grip: F64) -> Step? {
+  (trusted, weakest) = try weak_limits(contacts, min_grip)
   var needed = firm_grip, motions = split_motions(trusted, needed)
   var best: Step? = none, misfit = step_along(motions.held, trusted, center).misfit
   while needed > weakest and motions.free.any(motion => motion.grip() >= weakest) {

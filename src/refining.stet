@@ -1,7 +1,7 @@
 // The iteration: pair the points, solve for the motion that fits the pairs, and repeat.
 import parallel
 import random
-import ./contacts
+import ./contacts { Contact }
 import ./gliding
 import ./kd_tree { Tree }
 import ./pairing {
@@ -34,6 +34,9 @@ pub data Limits { rounds: Size, tolerance: F64, min_grip: F64 }
 
 pub data Refined { best: Pairing, is_converged: Bool }
 
+// Where gliding ended, and the contacts of its last round.
+type Glided { last: Pairing, touching: List<Contact> }
+
 // allow(may-not-terminate): each sample has an eighth of the points of the last.
 pub fn refine(
   source: [Point],
@@ -59,7 +62,7 @@ pub fn refine(
     // The trial that wins has fitted some of its sample's noise, and settling can take many slow
     // rounds to creep back from there.
     if quota.least < quota.most {
-      glided = glide(source, target, first, quota, min(1, limits.rounds), limits.min_grip)
+      glided = glide(source, target, first, quota, min(1, limits.rounds), limits.min_grip).last
       if is_better(glided, first) { first = glided }
     }
 
@@ -81,12 +84,12 @@ pub fn refine(
   // Gliding can go astray on a cloud that isn't a surface, so it's only kept if it ends up better.
   glides = min(max_glides, limits.rounds)
   glided = glide(source, target, settled.best, quota, glides, none)
-  resettled = settle(source, target.tree, glided, quota, limits)
+  resettled = settle(source, target.tree, glided.last, quota, limits)
   firm = if is_better(resettled.best, settled.best) { resettled } else { settled }
-  if not gliding.trusts_weak_motions(limits.min_grip) { return firm }
+  if not gliding.has_weak_motion(glided.touching, limits.min_grip) { return firm }
 
   // The weak motions come last, so that if they go astray, what the firm ones found isn't lost.
-  crept = glide(source, target, firm.best, quota, glides, limits.min_grip)
+  crept = glide(source, target, firm.best, quota, glides, limits.min_grip).last
   if is_better(crept, firm.best) { settle(source, target.tree, crept, quota, limits) } else { firm }
 }
 
@@ -168,7 +171,7 @@ fn trial_counts(quota: Quota) -> List<Size> {
 fn approach(source: [Point], target: Surface, start: Pose, quota: Quota, limits: Limits) -> Pose {
   settled =
     settle(source, target.tree, pair_up(source, target.tree, start, quota), quota, limits).best
-  glided = glide(source, target, settled, quota, limits.rounds, limits.min_grip)
+  glided = glide(source, target, settled, quota, limits.rounds, limits.min_grip).last
   if is_better(glided, settled) { glided.pose } else { settled.pose }
 }
 
@@ -216,12 +219,12 @@ fn glide(
   quota: Quota,
   rounds: Size,
   min_grip: F64?,
-) -> Pairing {
+) -> Glided {
   proved require is_best(first, source, target.tree.points, quota)
-  claim is_best(result, source, target.tree.points, quota)
-  claim if rounds == 0 { identical(result, old first) }
+  claim is_best(result.last, source, target.tree.points, quota)
+  claim if rounds == 0 { identical(result.last, old first) }
 
-  var current = first
+  var current = first, touching = List<Contact>()
   for _ in 0..rounds {
     touching = contacts.sample(source, target, current)
     motion = gliding.best_motion(touching, min_grip)
@@ -232,7 +235,7 @@ fn glide(
     if is_still { break }
   }
 
-  current
+  Glided { last: current, touching }
 }
 
 spec fn is_no_worse(after: Pairing, before: Pairing) -> Bool {
