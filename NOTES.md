@@ -45,6 +45,10 @@
 - With `max_iterations` of 0, the start comes back unchanged, with its pairs and free motions, and
   counts as not converged.
 - With `stay_on_slides`, a shifted pose that fits exactly as well as the start wins over it.
+- If the search only moved along free slides, the shifted pose is the start up to rounding. Rounding
+  then decides which of the two I get, and so whether `fell_back_to_start` is true.
+- The search also goes along a motion that has over about 0.6 of the grip that `min_grip` asks for,
+  or 0.07 if that's less. So a pose can be right along a motion that's warned of.
 - Free motions are judged from the target's surface at up to 1,000 of the kept pairs. A feature that
   holds only a percent or so of them doesn't lift the warning.
 - A kept point that's more than a few of the target's spacings from its partner holds nothing,
@@ -56,7 +60,7 @@
   high, and no higher than the target's usual gap goes in that direction.
 - Tight groups of points count as one spot each, if the target has 200 or more of them, of up to
   1,000 points. So do that many small objects that stand well apart, and their own shapes hold
-  nothing.
+  nothing. Fewer groups count so too if they're tiny beside the spacing of the points around them.
 - Rows of lines count as a surface only if they have a third or more of the kept points that are on
   lines. Otherwise the points on all the lines hold as on wires.
 - A strip or a pipe that's only about ten points across can count as a line.

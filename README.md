@@ -46,7 +46,8 @@ demo/main.stet aligns noisy scans that partly overlap, and shows a warning. Buil
   free motion is now and then lost too. If you don't know it, give a range (see below).
 - **Leave out placeholders,** such as the (0, 0, 0) that some scanners give for a missed ray. Those
   of the two clouds pair up, and many of them can pin the pose near the start. The warning tells
-  you of that if they make a pile (see below).
+  you of that if they make a pile (see below). Even a few can pin it with no warning, if they're far
+  from the scan. At the center of a round target, many can take minutes.
 
 | The result has | Which is |
 |-|-|
@@ -59,13 +60,14 @@ demo/main.stet aligns noisy scans that partly overlap, and shows a warning. Buil
 | `is_converged` | False if the score, or the error of as many pairs, was still falling when the rounds ran out. |
 | `pile` | A `point` of the source that many of the kept pairs have, and its `size` in pairs. It's none if there's no such point. |
 | `may_overlap_less` | True if a range allowed several numbers of pairs, and the lowest won. |
-| `warning()` | The last four in words, or none if there's nothing to warn of. Check it before you use the pose. |
+| `fell_back_to_start` | True if the search moved the pose, but `stay_on_slides` gave your start in its place (see below). |
+| `warning()` | The last five in words, or none if there's nothing to warn of. Check it before you use the pose. |
 
 | Option | Default | What it sets |
 |-|-|-|
 | `max_iterations` | 200 | The most rounds in each stage of the search. |
 | `tolerance` | 1e-5 | A stage ends once a round lowers the error by no more than this share. If the round changed the number of pairs, it goes by the score. |
-| `min_grip` | 0.12 | A motion is free if less than this share of it goes across the surface. Lower it for clean scans of gentle slopes, and raise it for very noisy or sparse ones. The limits below are for the default, and at 0.05 or less a curved shape or a corner now and then loses a motion. |
+| `min_grip` | 0.12 | A motion is free if less than this share of it goes across the surface. Lower it for clean scans of gentle slopes, which the search then follows too, and raise it for very noisy or sparse ones. The limits below are for the default. At 0.05 or less, a curved shape or a corner now and then loses a free motion, and is left off along it. A scan with strays often does. |
 | `precision` | 1e-6 | In the score, an error under this counts as this. It's a length, from 0 to 1e100. |
 | `stay_on_slides` | false | Along each free slide, the source stays where `start` puts it (see below). |
 
@@ -74,6 +76,16 @@ A point is a `vectors.Vec3<F64>`. A `Rotation` comes from `identity`, `about`, `
 `Problem` for an empty cloud, a coordinate of a point or of the start's shift that isn't a number
 within ±1e100, an overlap that keeps no pair, or an overlap or option that's out of range.
 `tolerance` may be from 0 to 1, `min_grip` from 1e-6 to 1, and `precision` from 0 to 1e100.
+
+## How right the pose is
+**From a nearby start, a clean surface that's aligned with itself comes back along every motion
+that isn't warned of,** however long it is and whatever your `min_grip`. That was tried from about
+10 cm off on shapes of 1 or 2 m across and up to 2 km long, and on slopes down to one in a thousand.
+Apart from the limits for `min_grip` and for lines:
+- A free motion that's left off can drag the others with it, since the points no longer meet their
+  own. That's usually by under a millimetre, and at worst by about their spacing.
+- A shape with corners can stay a few points off along a motion whose grip is under 0.01.
+- A view with rounded depths can stay a pixel off.
 
 ## Finding the overlap
 `align_between(source, target, start, least, most, options)` finds the overlap along with the pose.
@@ -154,14 +166,17 @@ so free turns stay as they were found. With no free slide, the option changes no
 rest describes the pose that you get. So the error is usually higher, and a range may keep another
 number of pairs.
 
-**If the shifted pose would fit worse than your start, you get the start itself,** and `found.pose
-== start`. Worse means a larger error with as many pairs, or a higher score than the best that your
-range allows at the start. It can happen if the start is nearly right already, or if it's askew and
-so lies closer to the target's scan lines. In 600 drawn corridors with 5 mm of noise, 21 gave the
-start. The rest were right to within 5 mm, and up to 2 m off without the option.
+**If the shifted pose would fit worse than your start, you get the start itself,** uncorrected.
+`fell_back_to_start` is then true, and the warning says so after its other reasons. It's false if
+the search never moved the pose. Worse means a larger error with as many pairs, or a higher score
+than the best that your range allows at the start. It can happen if the start is nearly right
+already, or if it's askew and so lies closer to the target's scan lines. In 600 drawn corridors with
+5 mm of noise, 21 gave the start. The rest were right to within 5 mm, and up to 2 m off without the
+option.
 
 Leave it off if your start is only a guess. It trusts every slide that's reported, so a needless one
-undoes what the search rightly found in that direction.
+undoes what the search rightly found in that direction. It goes in a straight line, and so can be
+wrong on a bend.
 
 ## Scans in lines
 A profile scanner records a surface as lines with wide gaps between them. Points alone can't always
@@ -188,6 +203,7 @@ A free motion can still be lost if the lines are:
 
 A scan that's at the edge of two of those at once, such as the coarsest lines with the most noise,
 can lose a motion too. Three coarse sections of a corridor may get turns as well as their slide.
+Stairs whose lines are twice as far apart as their points can lose their slide.
 
 Within those limits, if the pairs that the search kept fix the pose, there's no warning for their
 being scanned in lines, whether or not the two scans' lines coincide. Points that it dropped hold
@@ -208,7 +224,8 @@ the height, and the warning says so.
 Trimming doesn't drop every stray, such as dust or rain, since it may be near one of the other
 cloud's. So **scattered points hold nothing, unless they're clearly denser than the surface,** as a
 bush is. Thin foliage isn't, so ground with only that on it can slide. If under a fifth of the kept
-points are on a surface, the cloud is taken for a solid lump, and all of it holds.
+points are on a surface, the cloud is taken for a solid lump, and all of it holds. Bushes or small
+crates that stand on level ground may not lift its warning.
 
 A free motion can still be lost if there are:
 - **Too many strays.** Up to one for every two points of an even scan is safe, apart from about one
@@ -220,17 +237,26 @@ A free motion can still be lost if there are:
 - **Too few or noisy points.** The target needs about 200, with noise under a seventieth of its
   width, and then about one shape in 1,000 loses a motion. Near or past those limits, needless
   motions are much more common than lost ones. A tripod's scan has to be finer where it's noisy: one
-  in steps of 4 degrees, with 15 mm of noise, lost a corridor's slide once in eight draws.
+  in steps of 4 degrees, with 15 mm of noise, lost a corridor's slide once in eight draws. A thin
+  or many-sided shape can need 1,000 points or more.
 
 A target that's too poor to judge gets no warning of its own. So a ball of 40 points, a floor in two
 scan lines, or one whose noise is a fifteenth of its width can come back as certain.
 
 ## Repeated points
-**A spot counts once, however often the target has it.** So a mesh may list each corner several
-times, and a scanner that stands still may gather many frames. The limits above are for the spots,
-and strays that differ from frame to frame add up.
+**A spot counts once, however often the target has it, and whatever share of its spots is
+repeated.** So a mesh may list each corner several times, and a scanner that stands still may gather
+many frames. The limits above are for the spots, and strays that differ from frame to frame add up.
 
-A free motion can still be lost if the frames' noise is over about a tenth of the spots' spacing, so
+Points alone can't tell a repeat from a tiny object, so the warning goes by one rule: **points that
+are within about a tenth of the spacing around them are one spot.** Where it's in doubt, that warns,
+since so tiny an object's own shape then holds nothing.
+
+If only some spots are repeated, a free motion can still be lost once their noise is over about a
+twenty-fifth of the spacing. For spots that have 20 to 1,000 repeats, that's a hundredth, and they
+mustn't have over nine tenths of the points. Any more repeats than that have to be exact.
+
+If they all are, one can be lost once the frames' noise nears a tenth of the spots' spacing, so
 that they run together. With rays 1 degree apart, 5 mm of noise lost no motion in up to 100 frames.
 With 2 cm and ten frames or more, a third of the scans lost one. Pass a single frame of such a scan.
 
@@ -246,7 +272,10 @@ leave the point out and align again. Placeholders that differ slightly aren't ca
 
 ## Rounded depths
 A depth camera rounds its depths, and so sees a slope as terraces. **If the target lies in three or
-more perfectly flat layers, their steps count as noise,** and the terraces hold nothing.
+more perfectly flat layers, their steps count as noise,** and the terraces hold nothing. That's so
+at any tilt, and the steps may be uneven, as whole disparities are. Where it's in doubt, that warns,
+since real terraces count as noise too. Steps that are finer than the points' spacing are left as
+they are, since they hold too little to matter at the default `min_grip`.
 
 A free motion can still be lost if a step is over about a sixtieth of the shape's width. So it can
 if the terraces are no longer flat and parallel, as when they've been smoothed, or views from
@@ -266,6 +295,9 @@ walls that would correct the pose. So the search first tries twelve fixed overla
 on a small sample, then twelve just above the winner's, and goes on from the best. A million points
 took up to about three times as long as with the right single overlap, and usually under twice. The
 exception was an exact overlap of half a percent, which took 1.4 seconds in place of 0.2.
+
+A million points that can slide may take a minute or more, from a poor start or with slightly too
+high an overlap.
 
 ## What's proved
 These hold for every call that returns, with floating-point rounding taken into account. **They
@@ -288,22 +320,24 @@ don't say that the pose is right, or that every free motion is found.** Those ar
 - With `max_iterations` of 0, the pose is the start, and doesn't count as converged.
 - `stay_on_slides` changes neither `free_motions` nor `is_converged`. It keeps the rotation that the
   search found, unless it gives you the start itself. If no slide is reported, it changes nothing.
+- If `fell_back_to_start` is true, you're staying on a reported slide, the search moved the pose,
+  and you have the start. If the first two hold and it's false, you have the shifted pose.
 - `align` and `align_between` refuse just the input that's listed under "Using it", and a least
   that's over the most.
 - `pile` is given just if the rule for placeholders says so, with the right point and size.
-- You get a warning just if the result reports a free motion, a pile, `may_overlap_less` or a search
-  that didn't converge.
+- You get a warning just if the result reports a free motion, a pile, `may_overlap_less`,
+  `fell_back_to_start` or a search that didn't converge.
 
 ## What's only tested
 - That the search finds the right pose and overlap, and when it counts as converged. Returning the
   start would satisfy the proofs, so it's tested on made-up scans with noise, outliers, partial
-  overlap, regular grids and a tripod's uneven density. It hasn't been tried on a real scanner's
-  data.
+  overlap, regular grids, long objects, gentle slopes and a tripod's uneven density. It hasn't been
+  tried on a real scanner's data.
 - Which motions are free. That's an estimate, tested on drawn scans of eleven shapes, and of ten of
   them in lines or with strays. It's also tested on drawn corridors, on six sites as a tripod and a
   spinning scanner see them, at the edges of the limits for lines, with lines that don't coincide,
-  and with repeated points, rounded depths or too high an overlap. Every limit and rate above was
-  measured on made-up scans.
+  and with repeated points, rounded depths or too high an overlap. test/depth_views.stet has a depth
+  camera's full-size views. Every limit and rate above was measured on made-up scans.
 - That `stay_on_slides` shifts only along the slides, puts the middle where the start does, and
   gives the start only if it must. That's compared with a plain version on drawn clouds.
 - That a rotation is the one that was asked for, and that `then` and `inverse` combine poses
