@@ -247,6 +247,7 @@ fn expect_finite_answer(seed: u32, from: Kind, to: Kind) {
   overlap = 0.5 + 0.5 * rng.float()
   expect_finite(icp.align(clouds[0], clouds[1], start, overlap))
   expect_finite(icp.align_between(clouds[0], clouds[1], start, overlap, 1.0))
+  expect_finite(icp.align(clouds[0], clouds[1], start, overlap, Options { min_grip: 1e-6 }))
   staying = Options { stay_on_slides: true }
   expect_finite(icp.align_between(clouds[0], clouds[1], start, overlap, 1.0, staying))
 }
