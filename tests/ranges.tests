@@ -120,7 +120,7 @@ test "each form has just its own free motions with a range, despite strays and a
   expect (slides, free.size - slides) == (form.slides, form.turns)
 }
 
-// Points that the search dropped hold nothing, as rule 7 in NOTES.md says.
+// Points that the search dropped hold nothing, as rule 6 in NOTES.md says.
 test "the free motions are those of the kept pairs, even if the score drops the lines that hold" {
   source = end_wall() + sections(38, 0.25, 0.125)
   target = end_wall() + sections(20, 0.5)
