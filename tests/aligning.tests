@@ -1,5 +1,5 @@
 // Tests of the package as its users see it.
-import icp { Alignment, Options, Point, Pose }
+import icp { Alignment, Options, Pile, Point, Pose, Slide }
 import random
 import vectors { vec3 }
 import ./forms { Form }
@@ -274,6 +274,8 @@ test kept_of {
   10, 0.05  => 1
   100, 0.07 => 7
   100, 0.29 => 29
+  45, 0.7   => 31
+  45, 0.5   => 23
 }
 
 test "a search that's cut short says so" {
@@ -329,4 +331,84 @@ test "an overlap or an option that's out of range is refused" {
   expect icp.align([origin], [origin], Pose {}, 1.0, Options {
     tolerance: bad,
   }) fails :bad_tolerance
+}
+
+// The arguments of `align_between`.
+data Call {
+  source: List<Point> = [],
+  target: List<Point> = [],
+  start: Pose,
+  least: F64,
+  most: F64,
+  options: Options,
+}
+
+fn Call.refusal(self) -> Text? {
+  _ = icp.align_between(@source, @target, @start, @least, @most, @options) catch problem {
+    return "{problem}"
+  }
+
+  none
+}
+
+test "of several problems, a refusal names the first" {
+  far = vec3(2e100, 0.0, 0.0)
+  out_of_range = "has a coordinate that isn't a number from -1e100 to 1e100"
+  options = Options { tolerance: 2.0, min_grip: 0.0000009, precision: -1.0 }
+  var call = Call { start: Pose { shift: far }, least: 0.0, most: 0.5, options }
+  expect call.refusal() == "the source has no points"
+  call.source = [origin, far]
+  expect call.refusal() == "the target has no points"
+  call.target = [far]
+  expect call.refusal() == "point 1 of the source {out_of_range}"
+  call.source = [origin, origin]
+  expect call.refusal() == "point 0 of the target {out_of_range}"
+  call.target = [origin]
+  expect call.refusal() == "the pose's shift {out_of_range}"
+  call.start = Pose {}
+  expect call.refusal() == "the overlap has to be over 0 and at most 1"
+  call.least = 0.2
+  expect call.refusal() == "the overlap is too small to keep even one pair"
+  call.least = 1.0
+  expect call.refusal() == "the least overlap is over the most"
+  call.least = 0.5
+  expect call.refusal() == "the tolerance has to be from 0 to 1"
+  call.options.tolerance = 0.0
+  expect call.refusal() == "min_grip has to be from 0.000001 to 1"
+  call.options.min_grip = 1.0
+  expect call.refusal() == "the precision has to be from 0 to 1e100"
+  call.options.precision = 0.0
+  expect call.refusal() is none
+}
+
+test "clouds at opposite ends of the range give a shift that's too large to measure again" {
+  (source, target) = ([vec3(1e100, 0.0, 0.0)], [vec3(-1e100, 0.0, 0.0)])
+  found = icp.align(source, target, Pose {}, 1.0)
+  expect found.pose == Pose { shift: vec3(-2e100, 0.0, 0.0) } and found.error == 0.0
+  expect icp.trimmed_error(source, target, found.pose, 1.0) fails :bad_shift
+}
+
+test "trimmed_error measures the closest pairs, and refuses to measure none" {
+  source = [vec3(1.0, 0.0, 0.0), vec3(0.0, 7.0, 0.0), vec3(0.0, 0.0, 50.0)]
+  expect icp.trimmed_error(source, [origin], Pose {}, 0.6) == 5.0
+  expect icp.trimmed_error(source, [origin], Pose {}, 0.1) fails :no_pairs
+  expect icp.trimmed_error(source, [], Pose {}, 0.6) fails :empty_target
+}
+
+test "a warning gives all of its reasons, in order" {
+  found = Alignment {
+    pose: Pose {},
+    pairs: [],
+    error: 0.0,
+    overlap: 1.0,
+    score: 0.0,
+    free_motions: [:slide(Slide { direction: vec3(1.0, 0.0, 0.0), grip: 0.0 })],
+    is_converged: false,
+    pile: Pile { point: origin, size: 20 },
+    may_overlap_less: true,
+    fell_back_to_start: true,
+  }
+
+  expect found.warning()
+    == "the pose isn't certain: it can slide along (1, 0, 0); it was still moving after max_iterations rounds; 20 of the pairs have the same source point, (0, 0, 0), which may be a placeholder; the clouds may overlap less than the range allows; the pose is your start, uncorrected, because staying on slides would have fitted worse"
 }

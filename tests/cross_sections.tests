@@ -67,7 +67,7 @@ pub fn expect_only_slide(source: [Point], target: [Point]) {
   expect found.free_motions is [slide] and is_slide_along_x(slide)
 }
 
-fn expect_slide_and_turn(found: icp.Alignment) {
+pub fn expect_slide_and_turn(found: icp.Alignment) {
   expect found.free_motions is [slide, turn] and is_slide_along_x(slide) and is_turn_about_x(turn)
 }
 

@@ -1,7 +1,8 @@
 // Tests of staying at the start along a free slide.
 import icp { Alignment, Options, Pile, Point, Pose, Rotation }
+import math { tau }
 import vectors { vec3 }
-import ./cross_sections { is_slide_along_x, sections }
+import ./cross_sections { expect_slide_and_turn, is_slide_along_x, sections }
 import ./shapes { disagreement, grid, moved }
 
 const staying = Options { stay_on_slides: true }
@@ -67,6 +68,29 @@ test "a floor stays along both of its slides" {
   expect is_at(found, shift_of(1.01, 1.02, 0.0), floor(2))
   expect found.free_motions is [:slide(_), :slide(_), :turn(_)]
   expect is_at(icp.align(floor(2), floor(4), start, 1.0), shift_of(1.0, 1.0, 0.0), floor(2))
+}
+
+// A pipe along x, whose rings are 5 cm apart and numbered from x = 0.
+fn pipe(first_ring: Size, rings: Size) -> List<Point> {
+  List.filled_by(rings * 100, i => {
+    angle = tau * F64(i % 100) / 100.0
+    vec3(F64(first_ring + i / 100) / 20.0, 0.5 * angle.cos(), 0.5 * angle.sin())
+  })
+}
+
+test "a pipe stays along its slide, and its free turn is left as it was found" {
+  (source, target) = (pipe(20, 41), pipe(0, 81))
+  start = Pose {
+    rotation: Rotation.about(vec3(1.0, 0.0, 0.0), 8.0.to_radians()),
+    shift: vec3(0.02, 0.03, 0.0),
+  }
+
+  (options, x) = each((Options {}, 0.0), (staying, 0.02))
+  found = icp.align(source, target, start, 1.0, options)
+
+  rotation = Rotation.about(vec3(1.0, 0.0, 0.0), 7.2.to_radians())
+  expect is_at(found, Pose { rotation, shift: vec3(x, 0.0, 0.0) }, source)
+  expect_slide_and_turn(found)
 }
 
 test "it's the middle of the kept points that stays, and not the origin or the whole source's" {
