@@ -3,18 +3,23 @@ import vectors { vec3 }
 import /tests/plain
 import /tests/shapes { lattice_point, random_point, random_pose }
 
-fn along_x(xs: [F64]) -> List<Point> { xs.map(x => vec3(x, 0.0, 0.0)) }
+fn points_at_x(xs: [F64]) -> List<Point> { xs.map(x => vec3(x, 0.0, 0.0)) }
 
 test "the closest pairs are kept, closest first" {
   pose = Pose { shift: vec3(1.0, 0.0, 0.0) }
-  pairing =
-    pair_up(along_x([6.0, 99.0, -2.0]), Tree(along_x([0.0, 14.0, 30.0])), pose, Quota.exactly(2))
+  pairing = pair_up(
+    points_at_x([6.0, 99.0, -2.0]),
+    Tree(points_at_x([0.0, 14.0, 30.0])),
+    pose,
+    Quota.exactly(2),
+  )
   expect pairing.pairs.map(pair => (pair.source, pair.distance())) == [(2, 1.0), (0, 7.0)]
   expect pairing.error == 5.0
 }
 
 test "a tie at the cutoff goes to the earlier point, and doesn't change the count" {
-  pairing = pair_up(along_x([1.0, -1.0, 0.0, 1.0]), Tree(along_x([0.0])), Pose {}, Quota.exactly(3))
+  pairing =
+    pair_up(points_at_x([1.0, -1.0, 0.0, 1.0]), Tree(points_at_x([0.0])), Pose {}, Quota.exactly(3))
   expect pairing.pairs.map(pair => pair.source) == [2, 0, 1]
 }
 
@@ -49,8 +54,8 @@ test "a source that's large enough for a guessed reach agrees too" {
 }
 
 test "a reach that was guessed too short doesn't change the answer" {
-  source = along_x(List.filled_by(5000, i => if i % probe_stride == 0 { 1.0 } else { F64(i) }))
-  target = along_x([-1.0, 0.0])
+  source = points_at_x(List.filled_by(5000, i => if i % probe_stride == 0 { 1.0 } else { F64(i) }))
+  target = points_at_x([-1.0, 0.0])
   expect guess_reach(source, Tree(target), Pose {}, Quota.exactly(2500)) < 1.01
   expect_plain_answer(source, target, Pose {}, 2500)
 }
@@ -78,8 +83,8 @@ test "no reach changes the best number of pairs" (seed: u32, has_ties: Bool) {
 test "the reach for a range leaves out most of the far points, and is still enough" {
   var rng = random.new(1)
   source =
-    along_x(List.filled_by(20_000, _ => rng.float() + if rng.chance(0.4) { 0.0 } else { 50.0 }))
-  (target, quota) = (Tree(along_x([0.0])), Quota { least: 6000, most: 20_000, precision: 0.0 })
+    points_at_x(List.filled_by(20_000, _ => rng.float() + if rng.chance(0.4) { 0.0 } else { 50.0 }))
+  (target, quota) = (Tree(points_at_x([0.0])), Quota { least: 6000, most: 20_000, precision: 0.0 })
   reach = guess_reach(source, target, Pose {}, quota)
   expect reach.sqrt() < 50.5
   expect closest_pairs(source, target, Pose {}, quota, reach)?.size

@@ -1,8 +1,6 @@
 // Through `align`, a wide patch often finds a flat row by itself, and so hides a slip in the rule.
 import vectors { vec3 }
-import /tests/shapes { is_parallel }
-
-const up = vec3(0.0, 0.0, 1.0)
+import /tests/shapes { is_parallel, up }
 
 // Returns a line of 41 points that are 0.01 apart. It runs along y, if it isn't turned about z.
 fn line_at(center: Point, degrees: F64 = 0.0) -> List<Point> {

@@ -1,6 +1,4 @@
-import /tests/shapes { is_parallel, plane, scan, sphere }
-
-const up = vec3(0.0, 0.0, 1.0)
+import /tests/shapes { is_parallel, plane, scan, sphere, up }
 
 fn normal_at(surface: Surface, point: Point) -> Point {
   :sheet(normal) = surface.patch_at(point).shape else panic("not a sheet")

@@ -1,79 +1,20 @@
 // Tests of the warning for corridors and tunnels that are scanned in cross-sections.
-import icp { FreeMotion, Point, Pose }
+import icp { Point, Pose }
 import math { tau }
 import random
 import vectors { vec3 }
-import ./shapes { hills, is_parallel, moved, random_point, random_pose }
-
-const along_x = vec3(1.0, 0.0, 0.0)
-const three_degrees = 3.0.to_radians().sin()
-
-// One of 1,040 places, 1 cm apart, around a corridor that's 2.4 wide and 2.8 high.
-fn around_corridor(x: F64, centimeters: F64) -> Point {
-  s = centimeters / 100.0
-  if s < 2.4 {
-    vec3(x, s - 1.2, 0.0)
-  } else if s < 5.2 {
-    vec3(x, 1.2, s - 2.4)
-  } else if s < 7.6 {
-    vec3(x, 6.4 - s, 2.8)
-  } else {
-    vec3(x, -1.2, 10.4 - s)
-  }
+import ./corridors { around_corridor, end_wall, line_between, sections, with_range_noise }
+import ./motions {
+  expect_held, expect_only_slide, expect_slide_and_turn, is_slide_along_x, is_turn_about_x,
+  three_degrees,
 }
-
-// The points of a section are `spacing` centimeters apart.
-pub fn sections(count: Size, gap: F64, first: F64 = 0.0, spacing: Size = 1) -> List<Point> {
-  size = 1040 / spacing
-  List.filled_by(count * size, i => {
-    around_corridor(first + gap * F64(i / size), F64(i % size * spacing))
-  })
-}
-
-// A profile scanner in the middle of the corridor errs along its rays.
-pub fn with_range_noise(edit rng: random.Rng, point: Point, noise: F64) -> Point {
-  ray = vec3(0.0, point.y, point.z - 1.4)
-  point + ray * (noise * rng.normal() / ray.length())
-}
-
-// A grid that fills the corridor at x = -0.5. Its points are `spacing` centimeters apart.
-pub fn end_wall(spacing: Size = 2) -> List<Point> {
-  (columns, step) = (240 / spacing + 1, F64(spacing) / 100.0)
-  List.filled_by(columns * (280 / spacing + 1), i => {
-    vec3(-0.5, step * F64(i % columns) - 1.2, step * F64(i / columns))
-  })
-}
+import ./shapes { along_x, hills, is_parallel, moved, random_point, random_pose, up }
 
 fn circles(count: Size, first: F64 = 0.0) -> List<Point> {
   List.filled_by(count * 1000, i => {
     angle = tau * F64(i % 1000) / 1000.0
     vec3(first + 0.5 * F64(i / 1000), 2.5 * angle.cos(), 2.5 * angle.sin())
   })
-}
-
-pub fn is_slide_along_x(motion: FreeMotion) -> Bool {
-  motion is :slide(slide) and is_parallel(slide.direction, along_x, three_degrees)
-}
-
-fn is_turn_about_x(motion: FreeMotion) -> Bool {
-  motion is :turn(turn)
-    and is_parallel(turn.axis, along_x, three_degrees)
-    and turn.through.cross(along_x).length() < 0.01
-}
-
-pub fn expect_only_slide(source: [Point], target: [Point]) {
-  found = icp.align(source, target, Pose {}, 0.9)
-  expect found.warning() is not none
-  expect found.free_motions is [slide] and is_slide_along_x(slide)
-}
-
-pub fn expect_slide_and_turn(found: icp.Alignment) {
-  expect found.free_motions is [slide, turn] and is_slide_along_x(slide) and is_turn_about_x(turn)
-}
-
-pub fn expect_held(cloud: [Point]) {
-  found = icp.align(cloud, cloud, Pose {}, 1.0)
-  expect found.free_motions.is_empty() and found.warning() is none
 }
 
 test "a corridor that's scanned in sections can slide" {
@@ -137,12 +78,6 @@ test "a lone ring can only turn" {
 test "a lone straight wire can slide and turn" {
   wire = List.filled_by(1001, i => along_x * (F64(i) / 1000.0))
   expect_slide_and_turn(icp.align(wire, wire, Pose {}, 1.0))
-}
-
-// Returns points about 2 cm apart, from one place to another.
-pub fn line_between(from: Point, to: Point) -> List<Point> {
-  size = ((to - from).length() / 0.02).to_int() else panic("a line's length is finite")
-  List.filled_by(size, i => from.mix(to, F64(i) / F64(size)))
 }
 
 fn outline(corners: [Point]) -> List<Point> {
@@ -209,7 +144,7 @@ test "a pole holds a floor that's scanned in lines" {
 
   cloud = floor.flat_map(line => line) + line_between(vec3(0.6, 0.7, 0.0), vec3(0.6, 0.7, 2.0))
   expect icp.align(cloud, cloud, Pose {}, 1.0).free_motions is [:turn(turn)]
-    and is_parallel(turn.axis, vec3(0.0, 0.0, 1.0), three_degrees)
+    and is_parallel(turn.axis, up, three_degrees)
 }
 
 test "a ledge doesn't hold a corridor, although it's in a row with the floor and the ceiling" {

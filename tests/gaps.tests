@@ -2,11 +2,10 @@
 import icp { Options, Point, Pose }
 import random { Rng }
 import vectors { vec3 }
-import ./cross_sections { end_wall, expect_only_slide, is_slide_along_x, line_between, sections }
+import ./corridors { end_wall, line_between, sections }
 import ./forms { Form, Pattern }
+import ./motions { expect_only_slide, is_slide_along_x, no_rounds }
 import ./shapes { hills, in_cube, is_parallel, moved, random_point, random_pose, scan }
-
-const no_search = Options { max_iterations: 0 }
 
 test "an end wall holds a corridor, although the source's sections are between the target's" {
   (count, gap, first) = each((38, 0.25, 0.125), (19, 0.52, 0.07))
@@ -24,7 +23,7 @@ fn ground_in_lines(count: Size, first: F64) -> List<Point> {
 
 test "hills hold lines that are halfway between the target's" {
   (source, target) = (ground_in_lines(20, -0.95), ground_in_lines(21, -1.0))
-  expect icp.align(source, target, Pose {}, 1.0, no_search).free_motions.is_empty()
+  expect icp.align(source, target, Pose {}, 1.0, no_rounds).free_motions.is_empty()
 }
 
 test "a corridor can't turn, although only one of the sections coincides" {
@@ -52,7 +51,7 @@ fn wall_holds(square: Point) -> Bool {
 
   source = scan(edit rng, 300, 0.0, (u, v) => vec3(1.0 + u, 1.0 + v, 0.0))
     + scan(edit rng, 100, 0.0, (u, v) => square + vec3(u, 0.0, v) * 0.05)
-  free = icp.align(source, target, Pose {}, 1.0, no_search).free_motions
+  free = icp.align(source, target, Pose {}, 1.0, no_rounds).free_motions
   free.count(motion => motion is :slide(_)) == 1
 }
 
@@ -74,7 +73,7 @@ test "points in the gaps hold although most are paired with strays" {
   })
 
   source = rng.sample(sections(4, 1.1, 0.55), 300)
-  free = icp.align(source, corridor + strays, Pose {}, 1.0, no_search).free_motions
+  free = icp.align(source, corridor + strays, Pose {}, 1.0, no_rounds).free_motions
   expect free is [slide] and is_slide_along_x(slide)
 }
 
@@ -103,13 +102,13 @@ test "two poles hold a floor, although the search pulls its lines together" {
 test "a wall holds nothing if it's farther from the target's than the lines could have pulled it" {
   lift = each(0.45, 0.55)
   source = end_wall(4).map(point => point - vec3(lift, 0.0, 0.0)) + sections(6, 0.5)
-  free = icp.align(source, end_wall(4) + sections(6, 0.5), Pose {}, 1.0, no_search).free_motions
+  free = icp.align(source, end_wall(4) + sections(6, 0.5), Pose {}, 1.0, no_rounds).free_motions
   expect free.size == if lift < 0.5 { 0 } else { 1 }
 }
 
 test "a section that's just short of the target's end wall wasn't lifted off it" {
   target = each(Stop.all).points() + sections(6, 0.5)
-  free = icp.align(sections(6, 0.5, -0.3), target, Pose {}, 1.0, no_search).free_motions
+  free = icp.align(sections(6, 0.5, -0.3), target, Pose {}, 1.0, no_rounds).free_motions
   expect free is [slide] and is_slide_along_x(slide)
 }
 
@@ -148,7 +147,7 @@ test "wherever its sections fall, a corridor only slides, or is held by its end 
   clouds = [source, moved(target, place)].map(
     cloud => cloud.map(point => (point + random_point(edit rng) * noise) * size)
   )
-  free = icp.align(clouds[0], clouds[1], place, 1.0, no_search).free_motions
+  free = icp.align(clouds[0], clouds[1], place, 1.0, no_rounds).free_motions
   if has_end_wall {
     expect free.is_empty()
   } else {
@@ -202,7 +201,7 @@ test "wherever its lines fall, a surface has just the free motions of its symmet
   form = surfaces[rng.below(surfaces.size)]
   lines = 16 + rng.below(4)
   source = rng.sample(form.in_lines(pattern, lines + rng.below(3), 0.01 + 0.2 * rng.float()), 300)
-  free = icp.align(source, form.in_lines(pattern, lines, 0.5), Pose {}, 1.0, no_search).free_motions
+  free = icp.align(source, form.in_lines(pattern, lines, 0.5), Pose {}, 1.0, no_rounds).free_motions
   slides = free.count(motion => motion is :slide(_))
   expect (form, slides, free.size - slides) == (form, form.slides, form.turns)
   for motion in free { expect form.departure(motion, Pose {}) < 0.1 }

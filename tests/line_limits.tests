@@ -2,8 +2,9 @@
 import icp { Point, Pose }
 import random
 import vectors { vec3 }
-import ./cross_sections { expect_held, expect_only_slide, line_between, sections, with_range_noise }
+import ./corridors { line_between, sections, with_range_noise }
 import ./forms { Form }
+import ./motions { expect_held, expect_only_slide }
 import ./shapes { random_point }
 
 test "three sections of a corridor slide at the widest gap, and two hold" {

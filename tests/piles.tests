@@ -2,6 +2,7 @@
 import icp { Options, Pile, Point, Pose }
 import random
 import vectors { vec3 }
+import ./motions { no_rounds }
 import ./shapes { hills, is_close, lattice_point, random_pose }
 
 const offset = vec3(0.1, 0.05, 0.0)
@@ -61,7 +62,7 @@ test "-0 is the same coordinate as 0, but a tiny number isn't" {
 test "a pile's point is given in full, in the source's coordinates, beside the other reasons" {
   source = List.filled(20, vec3(-0.0, 0.0001, 2.5))
   start = Pose { shift: vec3(1.0, 1.0, 1.0) }
-  found = icp.align(source, ground(15, 20), start, 1.0, Options { max_iterations: 0 })
+  found = icp.align(source, ground(15, 20), start, 1.0, no_rounds)
   expect found.warning() is some(text)
     and text.starts_with("the pose isn't certain: it can slide along")
     and text.ends_with(
@@ -72,7 +73,7 @@ test "a pile's point is given in full, in the source's coordinates, beside the o
 test "of equally large piles, the one that's first in the source is given, and not the closest" {
   (far, near) = (vec3(0.0, 0.0, 9.0), vec3(0.0, 0.0, 2.0))
   source = [far] + List.filled(30, near) + List.filled(29, far)
-  expect icp.align(source, ground(15, 20), Pose {}, 1.0, Options { max_iterations: 0 }).pile
+  expect icp.align(source, ground(15, 20), Pose {}, 1.0, no_rounds).pile
     == Pile { point: far, size: 30 }
 }
 

@@ -2,8 +2,9 @@
 import icp { Alignment, Options, Pile, Point, Pose }
 import random
 import vectors { vec3 }
-import ./cross_sections { end_wall, is_slide_along_x, sections }
+import ./corridors { end_wall, sections }
 import ./forms { Form }
+import ./motions { is_slide_along_x, no_rounds }
 import ./shapes { disagreement, grid, nudge, random_point, scan }
 
 const offset = vec3(0.06, 0.04, 0.0)
@@ -127,7 +128,6 @@ test "the free motions are those of the kept pairs, even if the score drops the 
   found = icp.align_between(source, target, Pose {}, 0.3, 1.0)
   expect found.pairs.size == end_wall().size and found.free_motions.size == 3
 
-  no_rounds = Options { max_iterations: 0 }
   single = icp.align(source, target, found.pose, found.overlap, no_rounds)
   expect found.pairs == single.pairs and found.free_motions == single.free_motions
   expect icp.align(source, target, found.pose, 1.0, no_rounds).free_motions.is_empty()

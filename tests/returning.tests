@@ -4,10 +4,9 @@ import icp { Alignment, Options, Point, Pose, Rotation }
 import math { tau }
 import random { Rng }
 import vectors { vec3 }
-import ./cross_sections { is_slide_along_x, sections }
-import ./shapes { disagreement, grid, moved, nudge, random_point, random_pose }
-
-const along_x = vec3(1.0, 0.0, 0.0)
+import ./corridors { sections }
+import ./motions { is_slide_along_x }
+import ./shapes { along_x, disagreement, grid, moved, nudge, random_point, random_pose }
 
 // An oval duct along x, whose width swells and shrinks. Its rings are 2.5 cm apart.
 fn duct(rings: Size) -> List<Point> {

@@ -4,10 +4,8 @@ import icp { Point, Pose }
 import math { tau }
 import random { Rng }
 import vectors { vec3 }
-import ./shapes { disagreement, in_cube, is_parallel, nudge }
+import ./shapes { along_x, disagreement, in_cube, is_parallel, nudge, up }
 
-const along_x = vec3(1.0, 0.0, 0.0)
-const up = vec3(0.0, 0.0, 1.0)
 const max_range = 30.0
 
 // The long ones run along x. A silo is a round room.

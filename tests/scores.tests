@@ -1,9 +1,9 @@
 // Tests of the overlap and the score at a pose that's only measured.
 import icp { Alignment, Options, Point, Pose }
 import vectors { vec3 }
+import ./motions { no_rounds }
 
 const lone_point = [Point.zero()]
-const no_rounds = Options { max_iterations: 0 }
 
 fn on_x_axis(count: Size, x: F64) -> List<Point> { List.filled(count, vec3(x, 0.0, 0.0)) }
 

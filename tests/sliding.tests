@@ -3,7 +3,7 @@ import icp { FreeMotion, Options, Point, Pose, Slide, Turn }
 import random
 import vectors { vec3 }
 import ./forms { Form, Pattern }
-import ./shapes { is_close, is_parallel, moved, nudge, random_point, random_pose, scan }
+import ./shapes { is_close, is_parallel, moved, nudge, random_point, random_pose, scan, up }
 
 data Free { slides: List<Slide> = [], turns: List<Turn> = [] }
 
@@ -32,8 +32,6 @@ fn free_of(form: Form, noise: F64 = 0.0, size: F64 = 1.0) -> Free {
 
   free
 }
-
-const up = vec3(0.0, 0.0, 1.0)
 
 fn is_about_z(turn: Turn) -> Bool {
   is_parallel(turn.axis, up, 0.03) and turn.through.cross(up).length() < 0.03

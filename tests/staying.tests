@@ -2,8 +2,9 @@
 import icp { Alignment, Options, Pile, Point, Pose, Rotation }
 import math { tau }
 import vectors { vec3 }
-import ./cross_sections { expect_slide_and_turn, is_slide_along_x, sections }
-import ./shapes { disagreement, grid, moved }
+import ./corridors { sections }
+import ./motions { expect_slide_and_turn, is_slide_along_x, no_rounds }
+import ./shapes { along_x, disagreement, grid, moved }
 
 const staying = Options { stay_on_slides: true }
 
@@ -35,7 +36,7 @@ test "with no rounds, staying gives the start" {
   start = shift_of(0.2, 0.1, 0.05)
   found = icp.align(corridor(), corridor(), start, 1.0, Options { ..staying, max_iterations: 0 })
   expect found.pose == start
-  expect found == icp.align(corridor(), corridor(), start, 1.0, Options { max_iterations: 0 })
+  expect found == icp.align(corridor(), corridor(), start, 1.0, no_rounds)
 }
 
 test "a source that goes on past the target isn't dragged onto it" {
@@ -80,15 +81,12 @@ fn pipe(first_ring: Size, rings: Size) -> List<Point> {
 
 test "a pipe stays along its slide, and its free turn is left as it was found" {
   (source, target) = (pipe(20, 41), pipe(0, 81))
-  start = Pose {
-    rotation: Rotation.about(vec3(1.0, 0.0, 0.0), 8.0.to_radians()),
-    shift: vec3(0.02, 0.03, 0.0),
-  }
+  start = Pose { rotation: Rotation.about(along_x, 8.0.to_radians()), shift: vec3(0.02, 0.03, 0.0) }
 
   (options, x) = each((Options {}, 0.0), (staying, 0.02))
   found = icp.align(source, target, start, 1.0, options)
 
-  rotation = Rotation.about(vec3(1.0, 0.0, 0.0), 7.2.to_radians())
+  rotation = Rotation.about(along_x, 7.2.to_radians())
   expect is_at(found, Pose { rotation, shift: vec3(x, 0.0, 0.0) }, source)
   expect_slide_and_turn(found)
 }
