@@ -5,7 +5,7 @@ import random
 import vectors { vec3 }
 import ./corridors { around_corridor, end_wall, line_between, sections, with_range_noise }
 import ./motions {
-  expect_held, expect_only_slide, expect_slide_and_turn, is_slide_along_x, is_turn_about_x,
+  expect_held, expect_only_slide, expect_slide_and_turn, is_only_slide, is_turn_about_x,
   three_degrees,
 }
 import ./shapes { along_x, hills, is_parallel, moved, random_point, random_pose, up }
@@ -121,8 +121,7 @@ test "any corridor in sections slides along itself, unless it has an end wall" (
   if has_end_wall {
     expect free.is_empty()
   } else {
-    expect free is [:slide(slide)]
-      and is_parallel(slide.direction, place.rotation.apply(along_x), three_degrees)
+    expect is_only_slide(free, place.rotation.apply(along_x), three_degrees)
   }
 }
 
@@ -130,7 +129,7 @@ test "wires that aren't three in a row hold as wires do" {
   square = [vec3(0.0, 0.0, 0.0), vec3(0.0, 1.0, 0.0), vec3(0.0, 1.0, 1.0), vec3(0.0, 0.0, 1.0)]
   rails = square.map(corner => line_between(corner, corner + along_x))
   pair = rails[0] + rails[1]
-  expect icp.align(pair, pair, Pose {}, 1.0).free_motions is [slide] and is_slide_along_x(slide)
+  expect is_only_slide(icp.align(pair, pair, Pose {}, 1.0).free_motions, along_x)
 
   far_square = square.map(corner => corner + along_x)
   expect_held(outline(square) + outline(far_square) + rails.flat_map(rail => rail))

@@ -34,8 +34,7 @@ test "narrow terraces on separate ridges aren't taken for the lines of one surfa
 
 fn expect_symmetry_when_rounded(seed: u32) {
   var rng = random.new(seed)
-  surfaces = Form.all.filter(form => form != :wire)
-  form = surfaces[rng.below(surfaces.size)]
+  form = Form.draw_surface(edit rng)
   view = random_point(edit rng).normalize() else panic("a direction of length 0")
   step = 0.01 + 0.02 * rng.float()
   target = form.scan(edit rng, 20_000, 0.0).map(point => {

@@ -3,6 +3,7 @@ import icp { FreeMotion, Point, Pose }
 import math
 import random { Rng }
 import vectors { vec3 }
+import ./motions { count_slides_and_turns }
 import ./shapes { in_cube, moved, nudge, random_pose }
 
 pub table Form | slides: Size | turns: Size {
@@ -17,6 +18,14 @@ pub table Form | slides: Size | turns: Size {
   wire         | 1            | 1
   corner       | 0            | 0
   hills        | 0            | 0
+}
+
+pub fn Form.draw(edit rng: Rng) -> Form { Form.all[rng.below(Form.all.size)] }
+
+// Draws any form but the wire.
+pub fn Form.draw_surface(edit rng: Rng) -> Form {
+  surfaces = Form.all.filter(form => form != :wire)
+  surfaces[rng.below(surfaces.size)]
 }
 
 pub fn Form.at(self, u: F64, v: F64) -> Point {
@@ -66,9 +75,13 @@ pub fn Form.expect_symmetry(self, edit rng: Rng, source: [Point], target: [Point
   place = random_pose(edit rng)
   start = nudge(edit rng, 0.03).then(place)
   free = icp.align(source, moved(target, place), start, overlap).free_motions
-  slides = free.count(motion => motion is :slide(_))
-  expect (self, slides, free.size - slides) == (self, @slides, @turns)
+  @expect_counts(free)
   for motion in free { expect @departure(motion, place) < 0.1 }
+}
+
+// The form is compared too, so that a failure names it.
+pub fn Form.expect_counts(self, free: [FreeMotion]) {
+  expect (self, count_slides_and_turns(free)) == (self, (@slides, @turns))
 }
 
 // Returns how fast a motion takes the form off itself, as a root mean square. It goes by the form's

@@ -4,8 +4,8 @@ import random { Rng }
 import vectors { vec3 }
 import ./corridors { end_wall, line_between, sections }
 import ./forms { Form, Pattern }
-import ./motions { expect_only_slide, is_slide_along_x, no_rounds }
-import ./shapes { hills, in_cube, is_parallel, moved, random_point, random_pose, scan }
+import ./motions { count_slides_and_turns, expect_only_slide, is_only_slide, no_rounds }
+import ./shapes { along_x, hills, in_cube, moved, random_point, random_pose, scan }
 
 test "an end wall holds a corridor, although the source's sections are between the target's" {
   (count, gap, first) = each((38, 0.25, 0.125), (19, 0.52, 0.07))
@@ -28,7 +28,7 @@ test "hills hold lines that are halfway between the target's" {
 
 test "a corridor can't turn, although only one of the sections coincides" {
   free = icp.align(sections(5, 1.1, -0.2), sections(5, 1.0), Pose {}, 1.0).free_motions
-  expect free is [slide] and is_slide_along_x(slide)
+  expect is_only_slide(free, along_x)
 }
 
 test "a corridor can slide although the source's sections go on past the target's" {
@@ -52,7 +52,8 @@ fn wall_holds(square: Point) -> Bool {
   source = scan(edit rng, 300, 0.0, (u, v) => vec3(1.0 + u, 1.0 + v, 0.0))
     + scan(edit rng, 100, 0.0, (u, v) => square + vec3(u, 0.0, v) * 0.05)
   free = icp.align(source, target, Pose {}, 1.0, no_rounds).free_motions
-  free.count(motion => motion is :slide(_)) == 1
+  (slides, _) = count_slides_and_turns(free)
+  slides == 1
 }
 
 test "a point holds in a narrow or a wide gap" {
@@ -74,7 +75,7 @@ test "points in the gaps hold although most are paired with strays" {
 
   source = rng.sample(sections(4, 1.1, 0.55), 300)
   free = icp.align(source, corridor + strays, Pose {}, 1.0, no_rounds).free_motions
-  expect free is [slide] and is_slide_along_x(slide)
+  expect is_only_slide(free, along_x)
 }
 
 test "an end wall holds a corridor, although the search pulls the sections together" {
@@ -109,7 +110,7 @@ test "a wall holds nothing if it's farther from the target's than the lines coul
 test "a section that's just short of the target's end wall wasn't lifted off it" {
   target = each(Stop.all).points() + sections(6, 0.5)
   free = icp.align(sections(6, 0.5, -0.3), target, Pose {}, 1.0, no_rounds).free_motions
-  expect free is [slide] and is_slide_along_x(slide)
+  expect is_only_slide(free, along_x)
 }
 
 // Each run aligns thousands of points.
@@ -151,8 +152,7 @@ test "wherever its sections fall, a corridor only slides, or is held by its end 
   if has_end_wall {
     expect free.is_empty()
   } else {
-    expect free is [:slide(slide)]
-      and is_parallel(slide.direction, place.rotation.apply(vec3(1.0, 0.0, 0.0)), 0.05)
+    expect is_only_slide(free, place.rotation.apply(along_x))
   }
 }
 
@@ -197,12 +197,10 @@ test "wherever its lines fall, a surface has just the free motions of its symmet
   pattern: Pattern,
 ) {
   var rng = random.new(seed)
-  surfaces = Form.all.filter(form => form != :wire)
-  form = surfaces[rng.below(surfaces.size)]
+  form = Form.draw_surface(edit rng)
   lines = 16 + rng.below(4)
   source = rng.sample(form.in_lines(pattern, lines + rng.below(3), 0.01 + 0.2 * rng.float()), 300)
   free = icp.align(source, form.in_lines(pattern, lines, 0.5), Pose {}, 1.0, no_rounds).free_motions
-  slides = free.count(motion => motion is :slide(_))
-  expect (form, slides, free.size - slides) == (form, form.slides, form.turns)
+  form.expect_counts(free)
   for motion in free { expect form.departure(motion, Pose {}) < 0.1 }
 }

@@ -7,8 +7,16 @@ pub const no_rounds = Options { max_iterations: 0 }
 
 pub const three_degrees = 3.0.to_radians().sin()
 
-pub fn is_slide_along_x(motion: FreeMotion) -> Bool {
-  motion is :slide(slide) and is_parallel(slide.direction, along_x, three_degrees)
+pub fn count_slides_and_turns(free: [FreeMotion]) -> (Size, Size) {
+  (free.count(motion => motion is :slide(_)), free.count(motion => motion is :turn(_)))
+}
+
+pub fn has_slide(free: [FreeMotion], direction: Point, radians: F64 = 0.05) -> Bool {
+  free.any(motion => motion is :slide(slide) and is_parallel(slide.direction, direction, radians))
+}
+
+pub fn is_only_slide(free: [FreeMotion], direction: Point, radians: F64 = 0.05) -> Bool {
+  free.size == 1 and has_slide(free, direction, radians)
 }
 
 pub fn is_turn_about_x(motion: FreeMotion) -> Bool {
@@ -20,11 +28,13 @@ pub fn is_turn_about_x(motion: FreeMotion) -> Bool {
 pub fn expect_only_slide(source: [Point], target: [Point]) {
   found = icp.align(source, target, Pose {}, 0.9)
   expect found.warning() is not none
-  expect found.free_motions is [slide] and is_slide_along_x(slide)
+  expect is_only_slide(found.free_motions, along_x)
 }
 
 pub fn expect_slide_and_turn(found: icp.Alignment) {
-  expect found.free_motions is [slide, turn] and is_slide_along_x(slide) and is_turn_about_x(turn)
+  expect found.free_motions is [slide, turn]
+    and has_slide([slide], along_x)
+    and is_turn_about_x(turn)
 }
 
 pub fn expect_held(cloud: [Point]) {

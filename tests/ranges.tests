@@ -4,8 +4,8 @@ import random
 import vectors { vec3 }
 import ./corridors { end_wall, sections }
 import ./forms { Form }
-import ./motions { is_slide_along_x, no_rounds }
-import ./shapes { disagreement, grid, nudge, random_point, scan }
+import ./motions { is_only_slide, no_rounds }
+import ./shapes { along_x, disagreement, grid, nudge, random_point, scan }
 
 const offset = vec3(0.06, 0.04, 0.0)
 
@@ -101,7 +101,7 @@ test "a range that allows one number gives the answer of that single overlap" {
 
 test "a corridor whose source goes on past the target can only slide" {
   found = icp.align_between(sections(20, 0.5), sections(15, 0.5), Pose {}, 0.3, 1.0)
-  expect found.free_motions is [slide] and is_slide_along_x(slide)
+  expect is_only_slide(found.free_motions, along_x)
 }
 
 test "placeholders that a range keeps are warned of" {
@@ -117,8 +117,7 @@ test "each form has just its own free motions with a range, despite strays and a
   target = scan(edit rng, 1500, 0.003, (u, v) => form.at(u, 0.8 * v))
   source = form.scan(edit rng, 300, 0.003) + form.strays(edit rng, 60)
   free = icp.align_between(source, target, nudge(edit rng, 0.03), 0.3, 1.0).free_motions
-  slides = free.count(motion => motion is :slide(_))
-  expect (slides, free.size - slides) == (form.slides, form.turns)
+  form.expect_counts(free)
 }
 
 // Points that the search dropped hold nothing, as rule 6 in NOTES.md says.

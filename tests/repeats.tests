@@ -3,7 +3,8 @@ import icp { Point, Pose }
 import random { Rng }
 import vectors { vec3 }
 import ./forms { Form }
-import ./shapes { is_parallel, nudge, random_point }
+import ./motions { has_slide }
+import ./shapes { along_y, nudge, random_point }
 
 fn repeated(points: [Point], times: Size) -> List<Point> {
   points.flat_map(point => List.filled(times, point))
@@ -17,7 +18,7 @@ test "a mesh of a corridor can slide, although it lists each corner six times" {
 
 test "repeating any of the target's points changes no free motion" (seed: u32, is_in_lines: Bool) {
   var rng = random.new(seed)
-  form = Form.all[rng.below(Form.all.size)]
+  form = Form.draw(edit rng)
   surface = if is_in_lines {
     form.in_lines(:along_u, 8, 0.5)
   } else {
@@ -36,8 +37,7 @@ test "repeating any of the target's points changes no free motion" (seed: u32, i
 
 test "measuring each spot several times doesn't change a surface's free motions" (seed: u32) {
   var rng = random.new(seed)
-  surfaces = Form.all.filter(form => form != :wire)
-  form = surfaces[rng.below(surfaces.size)]
+  form = Form.draw_surface(edit rng)
   (times, noise) = (2 + rng.below(20), 0.003 * rng.float())
   target = repeated(form.scan(edit rng, 500, 0.0), times)
     .map(spot => spot + random_point(edit rng) * noise)
@@ -53,11 +53,9 @@ fn stairs(edit rng: Rng, size: Size) -> List<Point> {
   })
 }
 
-fn expect_slide_along_y(source: [Point], target: [Point]) {
+fn expect_stairs_slide(source: [Point], target: [Point]) {
   free = icp.align(source, target, Pose { shift: vec3(0.0, 0.15, 0.0) }, 0.9).free_motions
-  expect free.any(motion => {
-    motion is :slide(slide) and is_parallel(slide.direction, vec3(0.0, 1.0, 0.0), 5.0.to_radians())
-  })
+  expect has_slide(free, along_y, 5.0.to_radians())
 }
 
 test "stairs can slide although some of their spots were measured twice" {
@@ -66,7 +64,7 @@ test "stairs can slide although some of their spots were measured twice" {
   var rng = random.new(each(0..20))
   (source, target) = (stairs(edit rng, 3000), stairs(edit rng, 3000))
   again = target[..repeats].map(spot => spot + random_point(edit rng) * noise)
-  expect_slide_along_y(source, target + again)
+  expect_stairs_slide(source, target + again)
 }
 
 // Measures any share of the spots again, up to 60 times each. The noise may be along one ray.
@@ -83,13 +81,12 @@ fn partly_repeated(edit rng: Rng, spots: [Point]) -> List<Point> {
 test "stairs can slide whatever share of their spots is repeated, and however often" (seed: u32) {
   var rng = random.new(seed)
   target = partly_repeated(edit rng, stairs(edit rng, 3000))
-  expect_slide_along_y(rng.sample(target, 300), target)
+  expect_stairs_slide(rng.sample(target, 300), target)
 }
 
 test "repeating any share of the spots doesn't change a surface's free motions" (seed: u32) {
   var rng = random.new(seed)
-  surfaces = Form.all.filter(form => form != :wire)
-  (form, noise) = (surfaces[rng.below(surfaces.size)], 0.005 * rng.float())
+  (form, noise) = (Form.draw_surface(edit rng), 0.005 * rng.float())
   target = partly_repeated(edit rng, form.scan(edit rng, 1000, noise))
   form.expect_symmetry(edit rng, form.scan(edit rng, 300, noise), target, 0.9)
 }

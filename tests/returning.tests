@@ -5,7 +5,7 @@ import math { tau }
 import random { Rng }
 import vectors { vec3 }
 import ./corridors { sections }
-import ./motions { is_slide_along_x }
+import ./motions { is_only_slide }
 import ./shapes { along_x, disagreement, grid, moved, nudge, random_point, random_pose }
 
 // An oval duct along x, whose width swells and shrinks. Its rings are 2.5 cm apart.
@@ -45,7 +45,7 @@ test "a long corridor doesn't stay rolled, and can only slide" {
   cloud = sections(1200, 0.05, 0.0, 5)
   found = icp.align(cloud, cloud, roll(3.0, vec3(0.0, 0.0, 1.4)), 0.9)
   expect disagreement(found.pose, Pose { shift: along_x * found.pose.shift.x }, cloud) < 0.001
-  expect found.free_motions is [slide] and is_slide_along_x(slide)
+  expect is_only_slide(found.free_motions, along_x)
 }
 
 // Puts the cloud anywhere, in any unit of length, and aligns some of its points with it.

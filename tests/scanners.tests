@@ -4,6 +4,7 @@ import icp { Point, Pose }
 import math { tau }
 import random { Rng }
 import vectors { vec3 }
+import ./motions { count_slides_and_turns, has_slide, is_only_slide }
 import ./shapes { along_x, disagreement, in_cube, is_parallel, nudge, up }
 
 const max_range = 30.0
@@ -83,12 +84,11 @@ fn Scanner.align(self, edit rng: Rng, site: Site) -> icp.Alignment {
 
 fn Site.expect_free_motions(self, found: icp.Alignment) {
   free = found.free_motions
-  slides = free.count(motion => motion is :slide(_))
-  expect (self, slides, free.size - slides) == (self, @slides, @turns)
+  expect (self, count_slides_and_turns(free)) == (self, (@slides, @turns))
   for motion in free {
     expect match motion {
       :slide(slide) if self == :field => slide.direction.dot(up).abs() < 0.05
-      :slide(slide) => is_parallel(slide.direction, along_x, 0.05)
+      :slide(_) => has_slide([motion], along_x)
       :turn(turn) => is_parallel(turn.axis, if self == :tunnel { along_x } else { up }, 0.05)
     }
   }
@@ -123,7 +123,7 @@ test "more frames don't change a site's free motions" (seed: FewSeeds, is_spinni
 test "rings that only reach a room's walls don't hold its height" {
   var rng = random.new(each(0..3))
   free = narrow_spinner.align(edit rng, :room).free_motions
-  expect free is [:slide(slide)] and is_parallel(slide.direction, up, 0.05)
+  expect is_only_slide(free, up)
 }
 
 test "scans of a room from two tripods are aligned, although their densities differ" {

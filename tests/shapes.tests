@@ -6,6 +6,7 @@ import extra/space { Quat }
 import /src/pose { Point, Pose, Rotation, renormalized }
 
 pub const along_x = vec3(1.0, 0.0, 0.0)
+pub const along_y = vec3(0.0, 1.0, 0.0)
 pub const up = vec3(0.0, 0.0, 1.0)
 
 pub fn is_close(a: Point, b: Point, tolerance: F64 = 1e-9) -> Bool { (a - b).length() <= tolerance }

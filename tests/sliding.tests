@@ -3,6 +3,7 @@ import icp { FreeMotion, Options, Point, Pose, Slide, Turn }
 import random
 import vectors { vec3 }
 import ./forms { Form, Pattern }
+import ./motions { count_slides_and_turns }
 import ./shapes { is_close, is_parallel, moved, nudge, random_point, random_pose, scan, up }
 
 data Free { slides: List<Slide> = [], turns: List<Turn> = [] }
@@ -45,7 +46,7 @@ test "each form has just the free motions of its symmetry, with or without noise
 
 test "any even scan of a form has just the free motions of its symmetry" (seed: u32) {
   var rng = random.new(seed)
-  form = Form.all[rng.below(Form.all.size)]
+  form = Form.draw(edit rng)
   (size, noise) = (500 + rng.below(1500), 0.01 * rng.float())
   (source, target) = (form.scan(edit rng, 300, noise), form.scan(edit rng, size, noise))
   form.expect_symmetry(edit rng, source, target, 0.9)
@@ -53,8 +54,7 @@ test "any even scan of a form has just the free motions of its symmetry" (seed: 
 
 test "scanning a surface in lines doesn't change its free motions" (seed: u32, pattern: Pattern) {
   var rng = random.new(seed)
-  surfaces = Form.all.filter(form => form != :wire)
-  form = surfaces[rng.below(surfaces.size)]
+  form = Form.draw_surface(edit rng)
   (lines, noise) = (16 + rng.below(12), 0.002 * F64(rng.below(2)))
   place = random_pose(edit rng)
   target = form.in_lines(pattern, lines, 0.5)
@@ -66,8 +66,7 @@ test "scanning a surface in lines doesn't change its free motions" (seed: u32, p
   }
 
   free = icp.align(source, target, place, 0.9).free_motions
-  slides = free.count(motion => motion is :slide(_))
-  expect (form, slides, free.size - slides) == (form, form.slides, form.turns)
+  form.expect_counts(free)
 }
 
 test "a ramp that's scanned in lines that fan out can turn, with grip to spare" {
@@ -151,7 +150,7 @@ test "a scan can turn any way about a target that's all one point" {
 test "any source can turn about a lone point or a straight wire" (seed: u32, is_wire: Bool) {
   var rng = random.new(seed)
   target = if is_wire { Form.wire.scan(edit rng, 1000, 0.0) } else { [Point.zero()] }
-  form = Form.all[rng.below(Form.all.size)]
+  form = Form.draw(edit rng)
   source = form.scan(edit rng, 1 + rng.below(300), 0.05 * rng.float())
   free = icp.align(source, target, nudge(edit rng, 0.1), 1.0).free_motions
   turns = free.filter_map(motion => if motion is :turn(turn) { some(turn) } else { none })
@@ -175,7 +174,7 @@ test "by default, a slope holds once 12% of a slide goes across it" {
   // Each side of this roof has a normal whose x is the grip.
   grip = each(0.11, 0.135)
   roof = shapes.grid(60, (u, v) => vec3(u, v, u.abs() * grip.asin().tan()))
-  slides = icp.align(roof, roof, Pose {}, 1.0).free_motions.count(motion => motion is :slide(_))
+  (slides, _) = count_slides_and_turns(icp.align(roof, roof, Pose {}, 1.0).free_motions)
   expect slides == if grip < 0.12 { 2 } else { 1 }
 }
 

@@ -3,7 +3,7 @@ import icp { Alignment, Options, Pile, Point, Pose, Rotation }
 import math { tau }
 import vectors { vec3 }
 import ./corridors { sections }
-import ./motions { expect_slide_and_turn, is_slide_along_x, no_rounds }
+import ./motions { expect_slide_and_turn, is_only_slide, no_rounds }
 import ./shapes { along_x, disagreement, grid, moved }
 
 const staying = Options { stay_on_slides: true }
@@ -20,7 +20,7 @@ test "a corridor stays where the start put it along its length, and is still war
   found = icp.align(corridor(), corridor(), shift_of(0.2, 0.1, 0.05), 1.0, staying)
   expect is_at(found, shift_of(0.2, 0.0, 0.0), corridor())
   expect found.pairs.size == 20_800 and (found.error - 0.2).abs() < 0.001
-  expect found.free_motions is [slide] and is_slide_along_x(slide)
+  expect is_only_slide(found.free_motions, along_x)
   expect found.warning() is some(text) and text.contains("it can slide along")
 }
 
@@ -119,14 +119,14 @@ test "the start itself is given if it has a lower error than the shifted pose" {
   options = Options { ..staying, precision: each(1e-6, 1.0) }
   found = icp.align(corridor(), corridor(), askew(), 1.0, options)
   expect found.pose == askew() and found.error == at_start and found.fell_back_to_start
-  expect found.is_converged and found.free_motions is [slide] and is_slide_along_x(slide)
+  expect found.is_converged and is_only_slide(found.free_motions, along_x)
 }
 
 test "the warning says when staying gave the start" {
   found = icp.align(corridor(), corridor(), askew(0.05), 1.0, staying)
   expect found.pose == askew(0.05) and found.fell_back_to_start
   expect found.pairs.size == 20_800 and found.error.to_fixed(3) == "0.231"
-  expect found.free_motions is [slide] and is_slide_along_x(slide)
+  expect is_only_slide(found.free_motions, along_x)
   expect found.warning()
     == "the pose isn't certain: it can {found.free_motions[0]}; the pose is your start, uncorrected, because staying on slides would have fitted worse"
 }

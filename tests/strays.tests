@@ -1,9 +1,10 @@
 // Tests of the warning for scans that have stray points in the air, or few points on each face.
-import icp { FreeMotion, Point, Pose }
+import icp { Point, Pose }
 import random { Rng }
 import vectors { vec3 }
 import ./forms { Form, Pattern }
-import ./shapes { in_cube, is_parallel, random_point, scan }
+import ./motions { is_only_slide }
+import ./shapes { along_y, in_cube, random_point, scan }
 
 // Stretches the corridor's form to 10 long, 2.4 wide and 2.8 high.
 const half_sizes = vec3(1.2, 1.25, 1.4)
@@ -17,24 +18,20 @@ fn end_wall(edit rng: Rng, size: Size) -> List<Point> {
   scan(edit rng, size, 0.005, (u, v) => vec3(u, 4.0, v) * half_sizes)
 }
 
-fn is_only_slide(free: [FreeMotion]) -> Bool {
-  free is [:slide(slide)] and is_parallel(slide.direction, vec3(0.0, 1.0, 0.0), 0.05)
-}
-
 test "a corridor with strays in its air can slide" {
   var rng = random.new(each(0..3))
 
   // An overlap that's too high keeps many pairs of strays.
   (strays, overlap) = each((900, 0.75), (900, 0.95), (1500, 0.65))
   (source, target) = (corridor(edit rng, 3000, strays), corridor(edit rng, 3000, strays))
-  expect is_only_slide(icp.align(source, target, Pose {}, overlap).free_motions)
+  expect is_only_slide(icp.align(source, target, Pose {}, overlap).free_motions, along_y)
 }
 
 test "strays are left out in any unit of length" {
   var rng = random.new(1)
   size = each(1e-90, 1e90)
   clouds = [0, 1].map(_ => corridor(edit rng, 1000, 300).map(point => point * size))
-  expect is_only_slide(icp.align(clouds[0], clouds[1], Pose {}, 0.75).free_motions)
+  expect is_only_slide(icp.align(clouds[0], clouds[1], Pose {}, 0.75).free_motions, along_y)
 }
 
 test "an end wall still holds a corridor that has strays" {
@@ -45,8 +42,7 @@ test "an end wall still holds a corridor that has strays" {
 
 test "strays don't change a surface's free motions" (seed: u32) {
   var rng = random.new(seed)
-  surfaces = Form.all.filter(form => form != :wire)
-  form = surfaces[rng.below(surfaces.size)]
+  form = Form.draw_surface(edit rng)
   (strays, noise) = (rng.below(61), 0.005 * rng.float())
   source = form.scan(edit rng, 300, noise) + form.strays(edit rng, strays)
   target = form.scan(edit rng, 1500, noise) + form.strays(edit rng, 5 * strays)
@@ -65,14 +61,14 @@ test "strays are left out even if they have most of the kept pairs" {
   var rng = random.new(1)
   (surface, strays) = (corridor(edit rng, 3000, 0), corridor(edit rng, 0, 900))
   source = surface[..300] + strays
-  expect is_only_slide(icp.align(source, surface + strays, Pose {}, 1.0).free_motions)
+  expect is_only_slide(icp.align(source, surface + strays, Pose {}, 1.0).free_motions, along_y)
 }
 
 test "a corridor can slide although every patch of it has a corner" {
   var rng = random.new(each(0..8))
   size = each(150, 400)
   (source, target) = (corridor(edit rng, size, 0), corridor(edit rng, size, 0))
-  expect is_only_slide(icp.align(source, target, Pose {}, 0.9).free_motions)
+  expect is_only_slide(icp.align(source, target, Pose {}, 0.9).free_motions, along_y)
 }
 
 test "bushes hold a lawn, since they're denser than strays" {
