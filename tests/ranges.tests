@@ -5,17 +5,16 @@ import vectors { vec3 }
 import ./corridors { end_wall, sections }
 import ./forms { Form }
 import ./motions { is_only_slide, no_rounds }
-import ./shapes { along_x, disagreement, grid, nudge, random_point, scan }
+import ./shapes { along_x, bumpy_ground, disagreement, grid, nudge, random_point, scan, up }
 
 const offset = vec3(0.06, 0.04, 0.0)
 
-fn ground(x: F64, y: F64) -> Point {
-  vec3(x, y, 2.0 + 0.2 * (5.0 * x).sin() * (4.0 * y + 0.5).cos() + 0.15 * (4.0 * y + 3.0 * x).sin())
-}
+// This keeps the ground clear of the origin, where placeholders go.
+fn raised_ground(x: F64, y: F64) -> Point { bumpy_ground(x, y) + up * 2.0 }
 
 // The grid has this many points on a side, and its x goes from `from` to 2 more.
 fn ground_grid(side: Size, from: F64) -> List<Point> {
-  grid(side - 1, (u, v) => ground(from + 1.0 + u, v))
+  grid(side - 1, (u, v) => raised_ground(from + 1.0 + u, v))
 }
 
 fn less(points: [Point], shift: Point) -> List<Point> { points.map(point => point - shift) }
@@ -77,8 +76,8 @@ test "noisy scans with outliers are aligned from a rough start, whatever their o
   tenths = each(4..=9)
   var rng = random.new(tenths)
   covered = F64(tenths) / 9.0
-  target = scan(edit rng, 12_000, 0.002, ground)
-  surface = scan(edit rng, 900, 0.002, (u, v) => ground(u + 2.0 * (1.0 - covered), v))
+  target = scan(edit rng, 12_000, 0.002, raised_ground)
+  surface = scan(edit rng, 900, 0.002, (u, v) => raised_ground(u + 2.0 * (1.0 - covered), v))
   outliers = List.filled_by(100, _ => vec3(0.0, 0.0, 3.5) + random_point(edit rng) * 0.3)
 
   found = icp.align_between(surface + outliers, target, nudge(edit rng, 0.05), 0.3, 1.0)

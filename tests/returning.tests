@@ -6,7 +6,9 @@ import random { Rng }
 import vectors { vec3 }
 import ./corridors { sections }
 import ./motions { is_only_slide }
-import ./shapes { along_x, disagreement, grid, moved, nudge, random_point, random_pose }
+import ./shapes {
+  along_x, bumpy_ground, disagreement, grid, moved, nudge, random_point, random_pose,
+}
 
 // An oval duct along x, whose width swells and shrinks. Its rings are 2.5 cm apart.
 fn duct(rings: Size) -> List<Point> {
@@ -76,10 +78,7 @@ test "a duct of any length comes back from any nearby start" (seed: u32) {
 
 // README.md's bumpy ground, with its heights multiplied by `steepness`.
 fn slope(steepness: F64, cells: Size = 80) -> List<Point> {
-  grid(cells, (x, y) => {
-    height = 0.2 * (5.0 * x).sin() * (4.0 * y + 0.5).cos() + 0.15 * (4.0 * y + 3.0 * x).sin()
-    vec3(x, y, steepness * height)
-  })
+  grid(cells, (x, y) => bumpy_ground(x, y) * vec3(1.0, 1.0, steepness))
 }
 
 const off_slope = Pose { shift: vec3(0.06, 0.04, 0.0) }

@@ -55,6 +55,11 @@ pub fn hills(u: F64, v: F64) -> Point {
   vec3(u, v, 0.3 * (3.0 * u).sin() * (2.0 * v + 0.5).cos() + 0.2 * (4.0 * v + u).sin())
 }
 
+// The ground of README.md's example.
+pub fn bumpy_ground(x: F64, y: F64) -> Point {
+  vec3(x, y, 0.2 * (5.0 * x).sin() * (4.0 * y + 0.5).cos() + 0.15 * (4.0 * y + 3.0 * x).sin())
+}
+
 pub fn moved(points: [Point], pose: Pose) -> List<Point> { points.map(point => pose.apply(point)) }
 
 // Returns the farthest that the two poses put any of the points apart.

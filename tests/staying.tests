@@ -4,7 +4,7 @@ import math { tau }
 import vectors { vec3 }
 import ./corridors { sections }
 import ./motions { expect_slide_and_turn, is_only_slide, no_rounds }
-import ./shapes { along_x, disagreement, grid, moved }
+import ./shapes { along_x, bumpy_ground, disagreement, grid, moved }
 
 const staying = Options { stay_on_slides: true }
 
@@ -190,17 +190,10 @@ test "the pairs and the warnings are chosen afresh at the shifted pose" {
   expect found.pairs.size == 1881 and found.pile == pile and not found.may_overlap_less
 }
 
-// The ground of README.md's example.
-fn ground(from: F64) -> List<Point> {
-  List.filled_by(81 * 81, i => {
-    (x, y) = (from + F64(i / 81) / 40.0, F64(i % 81) / 40.0 - 1.0)
-    vec3(x, y, 0.2 * (5.0 * x).sin() * (4.0 * y + 0.5).cos() + 0.15 * (4.0 * y + 3.0 * x).sin())
-  })
-}
-
 test "with no free slide, the option changes nothing" {
-  source = moved(ground(0.0), shift_of(-0.06, -0.04, 0.0))
-  found = icp.align_between(source, ground(-1.0), Pose {}, 0.3, 1.0, staying)
+  target = grid(80, bumpy_ground)
+  source = moved(grid(80, (u, v) => bumpy_ground(u + 1.0, v)), shift_of(-0.06, -0.04, 0.0))
+  found = icp.align_between(source, target, Pose {}, 0.3, 1.0, staying)
   expect found.pairs.size == 3321 and found.free_motions.is_empty()
-  expect found == icp.align_between(source, ground(-1.0), Pose {}, 0.3, 1.0)
+  expect found == icp.align_between(source, target, Pose {}, 0.3, 1.0)
 }
