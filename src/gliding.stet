@@ -30,14 +30,21 @@ const tie_probes = 100
 // of the squared gaps that the step leaves.
 type Step { spin: Point = Point.zero(), shift: Point = Point.zero(), misfit: F64 = 0.0 }
 
-// Makes the firm motions, and given a `min_grip`, the weak ones that hold by it. The result is
-// exact only for small turns, so it has to be repeated.
-pub fn best_motion(contacts: [Contact], min_grip: F64?) -> Pose {
+// Which motions to make. `firm_and_weak` has a `min_grip`, and adds the weak motions that hold by
+// it.
+pub type Scope = firm_only | firm_and_weak(F64)
+
+// The result is exact only for small turns, so it has to be repeated.
+pub fn best_motion(contacts: [Contact], scope: Scope) -> Pose {
   require not contacts.is_empty()
 
   center = centroid(contacts.map(contact => contact.point))
-  weak = if min_grip is some(grip) { weak_step(contacts, center, grip) } else { none }
-  step = weak else firm_step(contacts, center)
+  step = match scope {
+    :firm_only => firm_step(contacts, center)
+    :firm_and_weak(min_grip) =>
+      weak_step(contacts, center, min_grip) else firm_step(contacts, center)
+  }
+
   rotation = renormalized(Quat { parts: [step.spin.x, step.spin.y, step.spin.z, 2.0] })
   Pose { rotation, shift: center + step.shift - rotation.apply(center) }
 }

@@ -2,7 +2,7 @@
 import parallel
 import random
 import ./contacts { Contact }
-import ./gliding
+import ./gliding { Scope }
 import ./kd_tree { Tree }
 import ./pairing {
   Pair, Pairing, are_closest, error_for, errors_agree, is_best, pair_up, score_for,
@@ -62,7 +62,14 @@ pub fn refine(
     // The trial that wins has fitted some of its sample's noise, and settling can take many slow
     // rounds to creep back from there.
     if quota.least < quota.most {
-      glided = glide(source, target, first, quota, min(1, limits.rounds), limits.min_grip).last
+      glided = glide(
+        source,
+        target,
+        first,
+        quota,
+        min(1, limits.rounds),
+        :firm_and_weak(limits.min_grip),
+      ).last
       if is_better(glided, first) { first = glided }
     }
 
@@ -83,13 +90,13 @@ pub fn refine(
 
   // Gliding can go astray on a cloud that isn't a surface, so it's only kept if it ends up better.
   glides = min(max_glides, limits.rounds)
-  glided = glide(source, target, settled.best, quota, glides, none)
+  glided = glide(source, target, settled.best, quota, glides, :firm_only)
   resettled = settle(source, target.tree, glided.last, quota, limits)
   firm = if is_better(resettled.best, settled.best) { resettled } else { settled }
   if not gliding.has_weak_motion(glided.touching, limits.min_grip) { return firm }
 
   // The weak motions come last, so that if they go astray, what the firm ones found isn't lost.
-  crept = glide(source, target, firm.best, quota, glides, limits.min_grip).last
+  crept = glide(source, target, firm.best, quota, glides, :firm_and_weak(limits.min_grip)).last
   if is_better(crept, firm.best) { settle(source, target.tree, crept, quota, limits) } else { firm }
 }
 
@@ -171,7 +178,8 @@ fn trial_counts(quota: Quota) -> List<Size> {
 fn approach(source: [Point], target: Surface, start: Pose, quota: Quota, limits: Limits) -> Pose {
   settled =
     settle(source, target.tree, pair_up(source, target.tree, start, quota), quota, limits).best
-  glided = glide(source, target, settled, quota, limits.rounds, limits.min_grip).last
+  glided =
+    glide(source, target, settled, quota, limits.rounds, :firm_and_weak(limits.min_grip)).last
   if is_better(glided, settled) { glided.pose } else { settled.pose }
 }
 
@@ -211,14 +219,14 @@ fn fitted_pose(source: [Point], target: Tree, current: Pairing) -> Pose {
 }
 
 // Lets the points glide along the surface, until a round moves them by little compared with the
-// error. The error may rise on the way. With no `min_grip`, only the firm motions are made.
+// error. The error may rise on the way.
 fn glide(
   source: [Point],
   target: Surface,
   take first: Pairing,
   quota: Quota,
   rounds: Size,
-  min_grip: F64?,
+  scope: Scope,
 ) -> Glided {
   proved require is_best(first, source, target.tree.points, quota)
   claim is_best(result.last, source, target.tree.points, quota)
@@ -227,7 +235,7 @@ fn glide(
   var current = first, touching = List<Contact>()
   for _ in 0..rounds {
     touching = contacts.sample(source, target, current)
-    motion = gliding.best_motion(touching, min_grip)
+    motion = gliding.best_motion(touching, scope)
     current = pair_up(source, target.tree, current.pose.then(motion), quota)
     is_still = touching.all(
       contact => (motion.apply(contact.point) - contact.point).length() <= 0.2 * current.error
