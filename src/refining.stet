@@ -1,4 +1,8 @@
-// The iteration: pair the points, solve for the motion that fits the pairs, and repeat.
+// The search for the pose. `Search.directly` and `Search.from_sample` give the order of its stages.
+//
+// The stages are made of two kinds of rounds. *Settling* pulls each point toward its partner, which
+// never makes the fit worse but can get caught between the target's samples. *Gliding* lets the
+// points move along the surface, which frees them but can go astray.
 import parallel
 import random
 import ./contacts { Contact }
@@ -34,6 +38,9 @@ pub data Limits { rounds: Size, tolerance: F64, min_grip: F64 }
 
 pub data Refined { best: Pairing, is_converged: Bool }
 
+// What stays the same through the stages of one search.
+type Search { source: [Point], target: read Surface, quota: Quota, limits: Limits }
+
 // Where gliding ended, and the contacts of its last round.
 type Glided { last: Pairing, touching: List<Contact> }
 
@@ -52,156 +59,152 @@ pub fn refine(
     identical(result.best.pose, start) and not result.is_converged
   }
 
-  at_start = pair_up(source, target.tree, start, quota)
+  search = Search { source, target, quota, limits }
+  at_start = search.pairing_at(start)
   proof beats_start(at_start, source, target.tree.points, quota)
 
   if quota.most > max_direct_pairs {
-    ahead = pair_up(source, target.tree, head_start(source, target, start, quota, limits), quota)
-    var first = if is_better(ahead, at_start) { ahead } else { at_start }
+    search.from_sample(at_start)
+  } else {
+    search.directly(at_start)
+  }
+}
 
-    // The trial that wins has fitted some of its sample's noise, and settling can take many slow
-    // rounds to creep back from there.
-    if quota.least < quota.most {
-      glided = glide(
-        source,
-        target,
-        first,
-        quota,
-        min(1, limits.rounds),
-        :firm_and_weak(limits.min_grip),
-      ).last
-      if is_better(glided, first) { first = glided }
-    }
-
-    return settle(source, target.tree, first, quota, limits)
+// The search for a small source, or for a large one's sample.
+fn Search.directly(self, take start: Pairing) -> Refined {
+  proved require @is_valid(start)
+  claim @can_follow(result.best, old start)
+  claim if @limits.rounds == 0 {
+    identical(result.best, old start) and not result.is_converged
   }
 
-  var first = at_start
-  if quota.least < quota.most and limits.rounds > 0 {
-    first = sweep(source, target, first, quota, quota, limits)
-
-    // The walls that hold a pose may be only a few more pairs, which the first sweep steps over.
-    found = first.pairs.size
-    a_few_more = Quota { ..quota, least: found, most: min(found + found.ceil_div(2), quota.most) }
-    first = sweep(source, target, first, a_few_more, quota, limits)
-  }
-
-  settled = settle(source, target.tree, first, quota, limits)
-
-  // Gliding can go astray on a cloud that isn't a surface, so it's only kept if it ends up better.
-  glides = min(max_glides, limits.rounds)
-  glided = glide(source, target, settled.best, quota, glides, :firm_only)
-  resettled = settle(source, target.tree, glided.last, quota, limits)
-  firm = if is_better(resettled.best, settled.best) { resettled } else { settled }
-  if not gliding.has_weak_motion(glided.touching, limits.min_grip) { return firm }
+  swept = if @has_range() and @limits.rounds > 0 { @sweep_range(start) } else { start }
+  settled = @settle(swept)
+  (glided, has_weak_motion) = @make_firm_motions(settled)
 
   // The weak motions come last, so that if they go astray, what the firm ones found isn't lost.
-  crept = glide(source, target, firm.best, quota, glides, :firm_and_weak(limits.min_grip)).last
-  if is_better(crept, firm.best) { settle(source, target.tree, crept, quota, limits) } else { firm }
+  if has_weak_motion { @make_weak_motions(glided) } else { glided }
 }
 
-// The error breaks a tie between as many pairs, so that the search goes on below the precision.
-fn is_better(a: Pairing, b: Pairing) -> Bool {
-  a.score < b.score or (a.score == b.score and a.pairs.size == b.pairs.size and a.error < b.error)
-}
-
-// Whether a round gained no more than this share. With as many pairs, that goes by the error too.
-fn has_stalled(after: Pairing, before: Pairing, tolerance: F64) -> Bool {
-  if after.pairs.size == before.pairs.size {
-    after.error >= before.error * (1.0 - tolerance)
-  } else {
-    after.score >= before.score * (1.0 - tolerance)
+// The search for a large source.
+fn Search.from_sample(self, take start: Pairing) -> Refined {
+  proved require @is_valid(start)
+  claim @can_follow(result.best, old start)
+  claim if @limits.rounds == 0 {
+    identical(result.best.pose, (old start).pose) and not result.is_converged
   }
+
+  ahead = @head_start(start)
+
+  // With a range, the trial that wins has fitted some of its sample's noise, and settling can take
+  // many slow rounds to creep back from there.
+  @settle(if @has_range() { @glide_if_better(ahead, min(1, @limits.rounds)) } else { ahead })
 }
 
 // Aligns a sample of the source. That does most of the rounds at a fraction of their cost.
-fn head_start(source: [Point], target: Surface, start: Pose, quota: Quota, limits: Limits) -> Pose {
-  refine(sample_of(source, thinning), target, start, thinned(quota, thinning), limits).best.pose
+fn Search.head_start(self, take start: Pairing) -> Pairing {
+  proved require @is_valid(start)
+  claim @can_follow(result, old start)
+  claim if @limits.rounds == 0 { identical(result.pose, (old start).pose) }
+
+  (sample, quota) = (sample_of(@source, thinning), quota_for_sample(@quota, thinning))
+  ahead = @pairing_at(refine(sample, @target, start.pose, quota, @limits).best.pose)
+  if is_better(ahead, start) { ahead } else { start }
 }
 
-// One point is picked from each run, which keeps a scan's order but can't pick out one column.
-fn sample_of(source: [Point], run: Size) -> List<Point> {
-  var rng = random.new(0)
-  List.filled_by(source.size / run, at => source[at * run + rng.below(run)])
-}
+fn Search.sweep_range(self, take start: Pairing) -> Pairing {
+  proved require @is_valid(start)
+  claim @can_follow(result, old start)
 
-// Returns the quota for a sample that has one in `run` of the points.
-fn thinned(quota: Quota, run: Size) -> Quota {
-  if run == 1 { return quota }
-  Quota { ..quota, least: max(quota.least / run, min_sample_pairs), most: quota.most / run }
+  rough = @sweep(start, @quota)
+
+  // The walls that hold a pose may be only a few more pairs, which the first sweep steps over.
+  found = rough.pairs.size
+  a_few_more = Quota { ..@quota, least: found, most: min(found + found.ceil_div(2), @quota.most) }
+  @sweep(rough, a_few_more)
 }
 
 // At a rough pose, the best number of pairs can leave out just the walls that would correct it, or
 // take in points that drag it away. So each trial holds to one of the `tried` numbers at first, and
 // only then lets the score choose.
-fn sweep(
-  source: [Point],
-  target: Surface,
-  take first: Pairing,
-  tried: Quota,
-  quota: Quota,
-  limits: Limits,
-) -> Pairing {
-  proved require is_best(first, source, target.tree.points, quota)
-  claim is_best(result, source, target.tree.points, quota)
-  claim is_no_worse(result, old first)
+fn Search.sweep(self, take start: Pairing, tried: Quota) -> Pairing {
+  proved require @is_valid(start)
+  claim @can_follow(result, old start)
 
   run = max(tried.most / trial_pairs, 1)
-  sample = sample_of(source, run)
-  brief = Limits { ..limits, rounds: min(limits.rounds, max_trial_rounds) }
-  poses = parallel.map(trial_counts(thinned(tried, run)), count => {
-    near = approach(sample, target, first.pose, Quota.exactly(count), brief)
-    approach(sample, target, near, thinned(quota, run), brief)
+  sample = sample_of(@source, run)
+  trial = Search {
+    source: sample,
+    target: @target,
+    quota: quota_for_sample(@quota, run),
+    limits: Limits { ..@limits, rounds: min(@limits.rounds, max_trial_rounds) },
+  }
+
+  poses = parallel.map(trial_counts(quota_for_sample(tried, run)), count => {
+    near = Search { ..trial, quota: Quota.exactly(count) }.approach(start.pose)
+    trial.approach(near)
   })
 
-  var best = first
+  var best = start
   for pose in poses {
-    next = pair_up(source, target.tree, pose, quota)
+    next = @pairing_at(pose)
     if is_better(next, best) { best = next }
   }
 
   best
 }
 
-// Returns numbers from the least to the most, each larger than the last by the same factor.
-fn trial_counts(quota: Quota) -> List<Size> {
-  factor = (F64(quota.most) / F64(quota.least)).pow(1.0 / F64(trials - 1))
-  var counts: List<Size> = List.filled_by(trials, at => {
-    (F64(quota.least) * factor.powi(at)).round().to_int(quota.least, quota.most)
-      else panic("the last number rounds to the most")
-  })
-
-  counts.dedup()
-  counts
+fn Search.approach(self, start: Pose) -> Pose {
+  @glide_if_better(@settle(@pairing_at(start)).best, @limits.rounds).pose
 }
 
-fn approach(source: [Point], target: Surface, start: Pose, quota: Quota, limits: Limits) -> Pose {
-  settled =
-    settle(source, target.tree, pair_up(source, target.tree, start, quota), quota, limits).best
-  glided =
-    glide(source, target, settled, quota, limits.rounds, :firm_and_weak(limits.min_grip)).last
-  if is_better(glided, settled) { glided.pose } else { settled.pose }
+// Glides along the firm motions and settles again. It also returns whether the glide left out a
+// weak motion that has to be made.
+fn Search.make_firm_motions(self, take start: Refined) -> (Refined, Bool) {
+  proved require @is_valid(start.best)
+  claim @can_follow(result.0.best, (old start).best)
+  claim if @limits.rounds == 0 { identical(result.0, old start) }
+
+  Glided { last, touching } = take @glide(start.best, min(max_glides, @limits.rounds), :firm_only)
+  settled = @settle(last)
+
+  // Gliding can go astray on a cloud that isn't a surface, so it's only kept if it ends up better.
+  best = if is_better(settled.best, start.best) { settled } else { start }
+  (best, gliding.has_weak_motion(touching, @limits.min_grip))
+}
+
+// Glides along the weak motions too, and settles again only if that alone has helped.
+fn Search.make_weak_motions(self, take start: Refined) -> Refined {
+  proved require @is_valid(start.best)
+  claim @can_follow(result.best, (old start).best)
+  claim if @limits.rounds == 0 { identical(result, old start) }
+
+  rounds = min(max_glides, @limits.rounds)
+  glided = @glide(start.best, rounds, :firm_and_weak(@limits.min_grip)).last
+  if is_better(glided, start.best) { @settle(glided) } else { start }
+}
+
+fn Search.glide_if_better(self, take start: Pairing, rounds: Size) -> Pairing {
+  proved require @is_valid(start)
+  claim @can_follow(result, old start)
+  claim if rounds == 0 { identical(result, old start) }
+
+  glided = @glide(start, rounds, :firm_and_weak(@limits.min_grip)).last
+  if is_better(glided, start) { glided } else { start }
 }
 
 // Pulls each point toward its partner, until that no longer helps.
-fn settle(
-  source: [Point],
-  target: Tree,
-  take first: Pairing,
-  quota: Quota,
-  limits: Limits,
-) -> Refined {
-  proved require is_best(first, source, target.points, quota)
-  claim is_best(result.best, source, target.points, quota)
-  claim is_no_worse(result.best, old first)
-  claim if limits.rounds == 0 {
-    identical(result.best, old first) and not result.is_converged
+fn Search.settle(self, take start: Pairing) -> Refined {
+  proved require @is_valid(start)
+  claim @can_follow(result.best, old start)
+  claim if @limits.rounds == 0 {
+    identical(result.best, old start) and not result.is_converged
   }
 
-  var best = first
-  for _ in 0..limits.rounds {
-    next = pair_up(source, target, fitted_pose(source, target, best), quota)
-    is_converged = has_stalled(next, best, limits.tolerance)
+  var best = start
+  for _ in 0..@limits.rounds {
+    next = @pairing_at(fitted_pose(@source, @target.tree, best))
+    is_converged = has_stalled(next, best, @limits.tolerance)
 
     // With exact numbers a round could never raise the score, but rounding can.
     if is_better(next, best) { best = next }
@@ -220,23 +223,16 @@ fn fitted_pose(source: [Point], target: Tree, current: Pairing) -> Pose {
 
 // Lets the points glide along the surface, until a round moves them by little compared with the
 // error. The error may rise on the way.
-fn glide(
-  source: [Point],
-  target: Surface,
-  take first: Pairing,
-  quota: Quota,
-  rounds: Size,
-  scope: Scope,
-) -> Glided {
-  proved require is_best(first, source, target.tree.points, quota)
-  claim is_best(result.last, source, target.tree.points, quota)
-  claim if rounds == 0 { identical(result.last, old first) }
+fn Search.glide(self, take start: Pairing, rounds: Size, scope: Scope) -> Glided {
+  proved require @is_valid(start)
+  claim @is_valid(result.last)
+  claim if rounds == 0 { identical(result.last, old start) }
 
-  var current = first, touching = List<Contact>()
+  var current = start, touching = List<Contact>()
   for _ in 0..rounds {
-    touching = contacts.sample(source, target, current)
+    touching = contacts.sample(@source, @target, current)
     motion = gliding.best_motion(touching, scope)
-    current = pair_up(source, target.tree, current.pose.then(motion), quota)
+    current = @pairing_at(current.pose.then(motion))
     is_still = touching.all(
       contact => (motion.apply(contact.point) - contact.point).length() <= 0.2 * current.error
     )
@@ -244,6 +240,57 @@ fn glide(
   }
 
   Glided { last: current, touching }
+}
+
+fn Search.pairing_at(self, pose: Pose) -> Pairing { pair_up(@source, @target.tree, pose, @quota) }
+
+fn Search.has_range(self) -> Bool { @quota.least < @quota.most }
+
+// The error breaks a tie between as many pairs, so that the search goes on below the precision.
+fn is_better(a: Pairing, b: Pairing) -> Bool {
+  a.score < b.score or (a.score == b.score and a.pairs.size == b.pairs.size and a.error < b.error)
+}
+
+// Whether a round gained no more than this share. With as many pairs, that goes by the error too.
+fn has_stalled(after: Pairing, before: Pairing, tolerance: F64) -> Bool {
+  if after.pairs.size == before.pairs.size {
+    after.error >= before.error * (1.0 - tolerance)
+  } else {
+    after.score >= before.score * (1.0 - tolerance)
+  }
+}
+
+// One point is picked from each run, which keeps a scan's order but can't pick out one column.
+fn sample_of(source: [Point], run: Size) -> List<Point> {
+  var rng = random.new(0)
+  List.filled_by(source.size / run, at => source[at * run + rng.below(run)])
+}
+
+// Returns the quota for a sample that has one in `run` of the points.
+fn quota_for_sample(quota: Quota, run: Size) -> Quota {
+  if run == 1 { return quota }
+  Quota { ..quota, least: max(quota.least / run, min_sample_pairs), most: quota.most / run }
+}
+
+// Returns numbers from the least to the most, each larger than the last by the same factor.
+fn trial_counts(quota: Quota) -> List<Size> {
+  factor = (F64(quota.most) / F64(quota.least)).pow(1.0 / F64(trials - 1))
+  var counts: List<Size> = List.filled_by(trials, at => {
+    (F64(quota.least) * factor.powi(at)).round().to_int(quota.least, quota.most)
+      else panic("the last number rounds to the most")
+  })
+
+  counts.dedup()
+  counts
+}
+
+spec fn Search.is_valid(self, pairing: Pairing) -> Bool {
+  is_best(pairing, @source, @target.tree.points, @quota)
+}
+
+// What each stage promises of the pairing that it ends with.
+spec fn Search.can_follow(self, after: Pairing, before: Pairing) -> Bool {
+  @is_valid(after) and is_no_worse(after, before)
 }
 
 spec fn is_no_worse(after: Pairing, before: Pairing) -> Bool {
