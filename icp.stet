@@ -2,17 +2,15 @@
 
 pub module
 
-import ./src/contacts
 import ./src/freedom
+import ./src/judging
 import ./src/kd_tree { Tree }
 import ./src/pairing { pair_up }
 import ./src/piles
 import ./src/pose
 import ./src/refining
-import ./src/scan_lines
 import ./src/scoring { Quota, overlap_of }
 import ./src/staying { Stayed }
-import ./src/strays
 import ./src/surface { Surface }
 
 pub type Point = pose.Point
@@ -275,11 +273,7 @@ pub fn align_between(
   check_input(source, target, start)
   (least_count, most_count) = (pair_count(least, source), pair_count(most, source))
   if least > most { fail :least_over_most }
-  if not 0.0 <= options.tolerance <= 1.0 { fail :bad_tolerance }
-
-  // Rounding alone can give a motion a grip of about 1e-8.
-  if not 1e-6 <= options.min_grip <= 1.0 { fail :bad_min_grip }
-  if not 0.0 <= options.precision <= max_coordinate { fail :bad_precision }
+  check_options(options)
 
   quota = Quota { least: least_count, most: most_count, precision: options.precision }
   limits = refining.Limits {
@@ -294,13 +288,7 @@ pub fn align_between(
   // The search's claims are about the tree's points, which are the target's.
   prove identical(surface.tree.points, target)
 
-  sampled = contacts.sample(source, surface, refined.best)
-  lines = scan_lines.find(sampled, surface)
-  touching = contacts.on_target(scan_lines.fill_gaps(sampled, surface, lines), surface)
-
-  // The lines are bridged last, since sifting can take a section's own plane for a face.
-  sifted = strays.sift(touching, surface)
-  free_motions = freedom.free_motions(scan_lines.bridge(sifted, surface, lines), options.min_grip)
+  free_motions = judging.free_motions(source, surface, refined.best, options.min_grip)
   Stayed { best, fell_back } = if options.stay_on_slides {
     staying.stay(source, surface.tree, start, refined.best, free_motions, quota)
   } else {
@@ -421,6 +409,16 @@ fn check_input(source: [Point], target: [Point], start: Pose) fails Problem {
   }
 
   if not is_in_range(start.shift) { fail :bad_shift }
+}
+
+fn check_options(options: Options) fails Problem {
+  claim succeeds == are_in_range(options)
+
+  if not 0.0 <= options.tolerance <= 1.0 { fail :bad_tolerance }
+
+  // Rounding alone can give a motion a grip of about 1e-8.
+  if not 1e-6 <= options.min_grip <= 1.0 { fail :bad_min_grip }
+  if not 0.0 <= options.precision <= max_coordinate { fail :bad_precision }
 }
 
 fn pair_count(overlap: F64, source: [Point]) -> Size fails Problem {
