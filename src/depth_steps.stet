@@ -6,8 +6,8 @@ import math
 import parallel
 import random
 import ./kd_tree { Tree }
+import ./patch_points { axes_around, line_ratio, patch_size }
 import ./pose { Point }
-import ./surface { axes_around, line_ratio, patch_size }
 import ./symmetric { Axis }
 
 // A terrace is looked for at this many points.

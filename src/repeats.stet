@@ -6,8 +6,8 @@
 import parallel
 import random
 import ./kd_tree { Tree }
+import ./patch_points { patch_size, radius_about_first }
 import ./pose { Point, PointKey, key_of }
-import ./surface { patch_size }
 
 // A point is in a group if all other points are over this many times as far from it as the group's.
 const gap_ratio = 2.5
@@ -19,15 +19,15 @@ const min_spots = 200
 const probes = 200
 const max_group_size = 1000
 
-// Points are one spot if they're closer than this share of a patch's reach. No even scan's are, not
-// even at the end of a line.
+// Points are one spot if they're closer than this share of a patch's radius. No even scan's are,
+// not even at the end of a line.
 const spot_share = 1.0 / F64(patch_size)
 
 // This many of the probes that may be in crowds are looked at closely.
 const crowd_probes = 8
 
-// `reach` is the distance from a probe to the farthest point of its group.
-type Group { size: Size, reach: F64 }
+// `radius` is the distance from a probe to the farthest point of its group.
+type Group { size: Size, radius: F64 }
 
 // Returns the cloud with one point for each spot, or none if that's how it is already.
 pub fn without_repeats(cloud: Tree) -> Tree? {
@@ -81,7 +81,7 @@ fn group_width(cloud: Tree, sample: [Point]) -> F64? {
   // is in a group of five or more.
   large = groups.count(group => group.size >= 5)
   if groups.size * 4 < probes * 3 and large * 8 < probes { return none }
-  2.0 * groups.map(group => group.reach).sorted()[groups.size * 3 / 4]
+  2.0 * groups.map(group => group.radius).sorted()[groups.size * 3 / 4]
 }
 
 // Returns the largest group that has the point and at least one other.
@@ -89,8 +89,8 @@ fn group_around(cloud: Tree, point: Point) -> Group? {
   largest = min(max_group_size, cloud.points.size / min_spots)
   distances = cloud.nearest_points(point, largest + 1).map(other => (other - point).length())
   for size in reverse 2..distances.size {
-    reach = distances[size - 1]
-    if distances[size] > gap_ratio * reach { return Group { size, reach } }
+    radius = distances[size - 1]
+    if distances[size] > gap_ratio * radius { return Group { size, radius } }
   }
 
   none
@@ -102,17 +102,18 @@ fn crowd_width(cloud: Tree, sample: [Point]) -> F64? {
   patches = parallel.map(sample, point => cloud.nearest_points(point, patch_size))
 
   // The crowds may have most of the points, so this goes by one of the widest patches.
-  width = spot_share * patches.map(patch => reach_of(patch)).sorted()[sample.size * 19 / 20]
-  tiny = patches.filter(patch => reach_of(patch) < width)
+  width =
+    spot_share * patches.map(patch => radius_about_first(patch)).sorted()[sample.size * 19 / 20]
+  tiny = patches.filter(patch => radius_about_first(patch) < width)
   if (sample.size - tiny.size) * cloud.points.size < min_spots * sample.size { return none }
 
   suspects = tiny.first_items(crowd_probes)
-  reaches = suspects.filter_map(patch => crowd_reach(cloud, patch[0], width))
-  if reaches.size * 4 < suspects.size * 3 { none } else { 2.0 * try reaches.max() }
+  radii = suspects.filter_map(patch => crowd_radius(cloud, patch[0], width))
+  if radii.size * 4 < suspects.size * 3 { none } else { 2.0 * try radii.max() }
 }
 
 // Returns none unless the points that are within `width` of this one stand apart from all others.
-fn crowd_reach(cloud: Tree, point: Point, width: F64) -> F64? {
+fn crowd_radius(cloud: Tree, point: Point, width: F64) -> F64? {
   distances = cloud.nearest_points(point, max_group_size + 1).map(other => (other - point).length())
   size = try distances.find_where(distance => distance > width)
   if distances[size] > gap_ratio * distances[size - 1] { distances[size - 1] } else { none }
@@ -134,9 +135,9 @@ pub fn nearest_spots(cloud: Tree, point: Point) -> List<Point> {
 }
 
 // Returns up to `count` of a patch's points, leaving out each one that's within this share of the
-// patch's reach from an earlier one.
+// patch's radius from an earlier one.
 pub fn first_spots(points: [Point], count: Size, share: F64) -> List<Point> {
-  squared_width = (share * reach_of(points)).powi(2)
+  squared_width = (share * radius_about_first(points)).powi(2)
   var spots = List<Point>()
   spots.reserve(count)
   for point in points {
@@ -146,5 +147,3 @@ pub fn first_spots(points: [Point], count: Size, share: F64) -> List<Point> {
 
   spots
 }
-
-fn reach_of(points: [Point]) -> F64 { (points[points.size - 1] - points[0]).length() }

@@ -11,11 +11,12 @@ import parallel
 import random
 import ./contacts { Contact }
 import ./kd_tree { Tree }
+import ./patch_points { axes_around, line_ratio }
 import ./pose { Point }
 import ./repeats { first_spots }
 import ./rigid_fit { centroid }
 import ./strays { fair_tilt_error, surface_patch }
-import ./surface { Frame, Patch, Surface, axes_around, line_ratio, sheet_at, trusted_tilt_error }
+import ./surface { Frame, Patch, Surface, sheet_at, trusted_tilt_error }
 
 // Lines run side by side if their directions differ by at most this much.
 const max_skew = 30.0.to_radians()
@@ -41,7 +42,7 @@ const min_patch_size = 12
 const short_strokes = [(8, 0.03), (5, 0.002)]
 
 // Two or three spots with their repeats would pass for so short a stroke. So its points have to be
-// this share of the patch's reach apart, as they are when a line runs right through a patch.
+// this share of the patch's radius apart, as they are when a line runs right through a patch.
 const min_stroke_spacing = 1.0 / 13.0
 
 // Neighboring lines are looked for at one in `thinning` of the points, or at least this many.

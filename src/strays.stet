@@ -5,9 +5,9 @@
 import parallel
 import random
 import ./contacts { Contact }
+import ./patch_points { axes_around, patch_size, radius_about_centroid, radius_about_first }
 import ./pose { Point }
-import ./rigid_fit { centroid }
-import ./surface { Frame, Patch, Surface, axes_around, patch_size, sheet_at }
+import ./surface { Frame, Patch, Surface, sheet_at }
 
 // A patch with more error than this, in radians, may not be of a surface at all.
 pub const fair_tilt_error = 0.1
@@ -75,8 +75,7 @@ pub fn surface_patch(contact: Contact, target: Surface) -> Patch? {
 // sheet, that happens about once in a thousand. Such a stray could be fitted exactly with a scan
 // line.
 fn is_alone(points: [Point]) -> Bool {
-  points.size == patch_size
-    and (points[1] - points[0]).length() > 0.5 * (points[patch_size - 1] - points[0]).length()
+  points.size == patch_size and (points[1] - points[0]).length() > 0.5 * radius_about_first(points)
 }
 
 // Returns the points that are on the thinnest face that's found, by least median of squares.
@@ -84,7 +83,8 @@ fn face_among(points: [Point]) -> List<Point>? {
   if points.size < patch_size { return none }
 
   // The seed is fixed, so that a call always gives the same answer.
-  var rng = random.new(0), face: List<Point>? = none, thickness = max_thickness * radius_of(points)
+  var rng = random.new(0), face: List<Point>? = none
+  var thickness = max_thickness * radius_about_centroid(points)
   for _ in 0..trials {
     [a, b, c] = rng.sample(points, 3) else panic("a patch has more than three points")
     normal = normal_through(a, b, c) else continue
@@ -103,10 +103,5 @@ fn normal_through(a: Point, b: Point, c: Point) -> Point? {
 }
 
 fn patch_radius(contact: Contact, target: Surface) -> F64 {
-  radius_of(target.smallest_patch(contact.partner))
-}
-
-fn radius_of(points: [Point]) -> F64 {
-  center = centroid(points)
-  points.map(point => (point - center).length()).max() else panic("a patch has a point")
+  radius_about_centroid(target.smallest_patch(contact.partner))
 }

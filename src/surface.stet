@@ -8,12 +8,11 @@ import random
 import vectors { vec3 }
 import ./depth_steps { Layers, layers_of }
 import ./kd_tree { Tree }
+import ./patch_points { axes_around, line_ratio, patch_size, radius_about }
 import ./pose { Point }
 import ./repeats { nearest_spots, without_repeats }
 import ./rigid_fit { centroid }
-import ./symmetric { Axis, Symmetric, axes_of, parts_of }
-
-pub const patch_size = 24
+import ./symmetric { Symmetric }
 
 // Each sample has a quarter of the points of the last, so its patches are twice as wide.
 const thinning = 4
@@ -24,9 +23,6 @@ pub const trusted_tilt_error = 0.05
 // A scan line looks like a curve until the patch reaches the next line. So a curve is doubted as
 // much as a sheet with this error, and loses to any fair one.
 const curve_doubt = 0.15
-
-// A patch counts as a line if its variance across is under this share of its variance along.
-pub const line_ratio = 0.1
 
 // A patch with too few points for a curved fit counts as flat if its variance across the plane is
 // under this share of its least variance within it.
@@ -113,24 +109,16 @@ fn is_along(direction: Point, step: Point) -> Bool {
 // Returns the points of the smallest patch, nearest first.
 pub fn Surface.smallest_patch(self, point: Point) -> List<Point> { nearest_spots(@spots(), point) }
 
-// Returns how far the surface is taken to reach from one of its points, which is a few spacings.
+// Returns how far the surface is taken to reach from one of its points. That's half of the smallest
+// patch's radius, or a few spacings.
 pub fn Surface.reach_at(self, point: Point) -> F64 {
-  farthest = @smallest_patch(point).last() else panic("a patch has a point")
-  0.5 * (farthest - point).length()
+  0.5 * radius_about(point, @smallest_patch(point))
 }
 
 // Returns the points of the patch that's been widened so many times, nearest first.
 pub fn Surface.points_near(self, point: Point, widenings: Size) -> List<Point>? {
   if widenings == 0 { return @smallest_patch(point) }
   nearest_spots(try @samples.get(widenings - 1), point)
-}
-
-// Returns the principal axes of the points about their center, shortest first.
-pub fn axes_around(points: [Point]) -> [Axis; 3] {
-  center = centroid(points)
-  var scatter = Symmetric<3>.zero()
-  for point in points { scatter.add_square(parts_of(point - center)) }
-  axes_of(scatter)
 }
 
 fn fit_near(tree: Tree, point: Point, step: Point) -> Patch {
