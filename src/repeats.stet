@@ -3,13 +3,25 @@
 // A mesh repeats its corners, and a scanner that stands still measures the same spots in each
 // frame. Left in, the repeats fill a patch that should cover an area, and the noise along each ray
 // looks like a wire.
+//
+// Repeats are found in four ways. `without_repeats` does the first three, once for the whole cloud.
+// 1. *Copies* have exactly the same coordinates, and are always dropped.
+// 2. *Groups* are for a cloud in which many of the spots are repeated, with noise. A group is two
+//    or more points that stand apart from the rest. Chance makes some, so they only count if
+//    they're common.
+// 3. *Crowds* are looked for if groups aren't common. A crowd stands apart too, but has enough
+//    points to fill a patch, and is tiny beside the cloud's other patches. So even a few count.
+//    Either groups or crowds give the width of a spot, and the whole cloud is then merged to that
+//    width.
+// 4. Repeats that are too rare for groups and too few for crowds stay in the cloud. `nearest_spots`
+//    leaves them out of each patch as it's gathered.
 import parallel
 import random
 import ./kd_tree { Tree }
 import ./patch_points { patch_size, radius_about_first }
 import ./pose { Point, PointKey, key_of }
 
-// A point is in a group if all other points are over this many times as far from it as the group's.
+// A point's nearest stand apart if all others are over this many times as far from it.
 const gap_ratio = 2.5
 
 // Fewer groups than this are separate objects, and not the spots of one scan.
@@ -31,25 +43,28 @@ type Group { size: Size, radius: F64 }
 
 // Returns the cloud with one point for each spot, or none if that's how it is already.
 pub fn without_repeats(cloud: Tree) -> Tree? {
-  points = distinct(cloud.points)
-  if points.size == cloud.points.size { return thinned(cloud) }
-  tree = Tree(points)
-  thinned(tree) else tree
+  distinct = without_copies(cloud) else return without_groups_or_crowds(cloud)
+  without_groups_or_crowds(distinct) else distinct
 }
 
-fn distinct(points: [Point]) -> List<Point> {
+fn without_copies(cloud: Tree) -> Tree? {
   var seen = Set<PointKey>(), kept = List<Point>()
-  for point in points {
+  for point in cloud.points {
     if seen.add(key_of(point)) { kept.push(point) }
   }
 
-  kept
+  if kept.size == cloud.points.size { none } else { Tree(kept) }
+}
+
+fn without_groups_or_crowds(cloud: Tree) -> Tree? {
+  var rng = random.new(0)
+  sample = rng.sample(cloud.points, probes)
+  width = try (group_width(cloud, sample) else crowd_width(cloud, sample))
+  merged(cloud, width)
 }
 
 // Ranks the points, and drops each one that's within a spot's width of one that ranks before it.
-fn thinned(cloud: Tree) -> Tree? {
-  width = try spot_width(cloud)
-
+fn merged(cloud: Tree, width: F64) -> Tree {
   // In a scan's own order, each point of a fine line would give way to the one before it.
   var rng = random.new(0), ranks = List.filled_by(cloud.points.size, index => index)
   rng.shuffle(edit ranks)
@@ -64,12 +79,6 @@ fn thinned(cloud: Tree) -> Tree? {
   })
 
   Tree(kept.filter_map(point => point))
-}
-
-fn spot_width(cloud: Tree) -> F64? {
-  var rng = random.new(0)
-  sample = rng.sample(cloud.points, probes)
-  group_width(cloud, sample) else crowd_width(cloud, sample)
 }
 
 // Returns none unless the cloud is made of groups. Those that stand apart give the width of the
@@ -87,17 +96,16 @@ fn group_width(cloud: Tree, sample: [Point]) -> F64? {
 // Returns the largest group that has the point and at least one other.
 fn group_around(cloud: Tree, point: Point) -> Group? {
   largest = min(max_group_size, cloud.points.size / min_spots)
-  distances = cloud.nearest_points(point, largest + 1).map(other => (other - point).length())
+  distances = nearest_distances(cloud, point, largest + 1)
   for size in reverse 2..distances.size {
-    radius = distances[size - 1]
-    if distances[size] > gap_ratio * radius { return Group { size, radius } }
+    if radius_if_apart(distances, size) is some(radius) { return Group { size, radius } }
   }
 
   none
 }
 
-// A crowd is a spot with enough points to fill a patch, so only the rest of the cloud can show how
-// small it is. This returns none unless most of the patches that are that small are crowds.
+// A crowd fills its patch, so only the rest of the cloud can show how small it is. This returns
+// none unless most of the patches that are that small are crowds.
 fn crowd_width(cloud: Tree, sample: [Point]) -> F64? {
   patches = parallel.map(sample, point => cloud.nearest_points(point, patch_size))
 
@@ -114,9 +122,18 @@ fn crowd_width(cloud: Tree, sample: [Point]) -> F64? {
 
 // Returns none unless the points that are within `width` of this one stand apart from all others.
 fn crowd_radius(cloud: Tree, point: Point, width: F64) -> F64? {
-  distances = cloud.nearest_points(point, max_group_size + 1).map(other => (other - point).length())
-  size = try distances.find_where(distance => distance > width)
-  if distances[size] > gap_ratio * distances[size - 1] { distances[size - 1] } else { none }
+  distances = nearest_distances(cloud, point, max_group_size + 1)
+  radius_if_apart(distances, try distances.find_where(distance => distance > width))
+}
+
+fn nearest_distances(cloud: Tree, point: Point, count: Size) -> List<F64> {
+  cloud.nearest_points(point, count).map(other => (other - point).length())
+}
+
+// Returns the radius of the nearest `size` points, or none unless they stand apart from the rest.
+fn radius_if_apart(distances: [F64], size: Size) -> F64? {
+  radius = distances[size - 1]
+  if distances[size] > gap_ratio * radius { radius } else { none }
 }
 
 // Returns the points of a patch, nearest first. Repeats that are too rare in the whole cloud to
