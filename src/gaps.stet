@@ -27,7 +27,7 @@ pub fn fill_gaps(take contacts: List<Contact>, target: Surface, lines: Strokes?)
 // Returns none unless the point is on the surface between a line that's in a row and the next one.
 fn in_gap(contact: Contact, target: Surface, strokes: Strokes, pull: Pull) -> Contact? {
   point = contact.point
-  own = try nearest_stroke(target, point)
+  own = try stroke_at_any_distance(target, point)
 
   // The partner may be a stray, so a point of the line takes its place.
   partner = target.spots().points[target.spots().nearest(own.center).index]
@@ -54,16 +54,6 @@ fn in_gap(contact: Contact, target: Surface, strokes: Strokes, pull: Pull) -> Co
 
   patch = try row.sheet(own, point)
   if patch.tilt_error <= fair_tilt_error { Contact { point, partner, patch, height } } else { none }
-}
-
-// A few strays or a corner may be nearer than the first point that has a stroke.
-fn nearest_stroke(target: Surface, point: Point) -> Stroke? {
-  points = target.smallest_patch(point)
-  for i in 0..points.size by 3 {
-    if stroke_at(target, points[i]) is some(stroke) { return stroke }
-  }
-
-  none
 }
 
 // A wire can make a row by chance with parts of other lines, such as a section's corners. In a real
@@ -96,7 +86,7 @@ fn lifted(contact: Contact, target: Surface, strokes: Strokes, pull: Pull) -> Co
   reach = target.reach_at(partner)
   if contact.distance() <= reach { return none }
 
-  own = stroke_near(target, partner)
+  own = stroke_within_length(target, partner)
   if own is some(stroke) and strokes.shared_row(stroke) is not none { return none }
 
   at_partner = Contact { point: partner, partner, patch: target.patch_at(partner) }

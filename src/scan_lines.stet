@@ -45,6 +45,10 @@ const short_strokes = [(8, 0.03), (5, 0.002)]
 // this share of the patch's radius apart, as they are when a line runs right through a patch.
 const min_stroke_spacing = 1.0 / 13.0
 
+// A stroke is looked for at one in this many of a patch's points. Each try gathers up to three
+// patches of its own, and points that are side by side would gather nearly the same ones.
+const stroke_stride = 3
+
 // Neighboring lines are looked for at one in `thinning` of the points, or at least this many.
 const min_sample_size = 4096
 const thinning = 64
@@ -95,7 +99,7 @@ fn is_finer(patch: Patch, sheet: Patch) -> Bool {
 
 // Returns none unless the contact is on a line that's in a row.
 fn scanned_sheet(contact: Contact, target: Surface, strokes: Strokes) -> Patch? {
-  own = try stroke_near(target, contact.partner)
+  own = try stroke_within_length(target, contact.partner)
   row = try strokes.row_with(own)
 
   // A point that's out in the gap belongs to something else, such as an end wall.
@@ -114,26 +118,41 @@ fn Row.sheet(self, own: Stroke, point: Point) -> Patch? {
 // streak on that sheet, such as a narrow terrace. A section's own plane has nothing outside it.
 fn spreads_past(patch: Patch, stroke: Stroke, target: Surface) -> Bool {
   :sheet(normal) = patch.shape else return false
-  sideways = normal.cross(stroke.direction) * (4.0 * stroke.spread.sqrt())
+  sideways = normal.cross(stroke.direction) * stroke.length()
   patch.tilt_error <= trusted_tilt_error
     and [stroke.center + sideways, stroke.center - sideways].all(side => {
       target.spots().nearest(side).squared_distance < sideways.length_squared() / 4.0
     })
 }
 
-// A line has no stroke at a corner, so this also takes one that's within about its own length.
-fn stroke_near(target: Surface, point: Point) -> Stroke? {
+// Returns a stroke of the line that a point of the target is on. A line has none at a corner, so
+// this takes one that's up to its own length away, even if only a wider patch reaches it.
+fn stroke_within_length(target: Surface, point: Point) -> Stroke? {
   for widenings in 0..=max_widenings {
     points = try target.points_near(point, widenings)
-    for i in 0..points.size by 3 {
-      stroke = stroke_at(target, points[i]) else continue
-      if (stroke.center - point).length() <= 4.0 * stroke.spread.sqrt() { return stroke }
-    }
+    found =
+      first_stroke(target, points, stroke => (stroke.center - point).length() <= stroke.length())
+    if found is not none { return found }
   }
 
   none
 }
 
+// Returns a stroke of the line that's nearest to a point of the source, which may be far out in a
+// gap. A few strays or a corner may be nearer than the first point that has one.
+fn stroke_at_any_distance(target: Surface, point: Point) -> Stroke? {
+  first_stroke(target, target.smallest_patch(point), _ => true)
+}
+
+fn first_stroke(target: Surface, points: [Point], is_wanted: fn(Stroke) -> Bool) -> Stroke? {
+  for i in 0..points.size by stroke_stride {
+    if stroke_at(target, points[i]) is some(stroke) and is_wanted(stroke) { return stroke }
+  }
+
+  none
+}
+
+// Returns none unless the point's own neighbors lie along a line.
 fn stroke_at(target: Surface, point: Point) -> Stroke? {
   for widenings in 0..=max_widenings {
     points = try target.points_near(point, widenings)
@@ -194,6 +213,9 @@ fn Strokes.fan_from(self, own: Stroke, next: Stroke) -> Row? {
 
   if own.runs_beside(@all[third]) { none } else { row_of(own, next, @all[third]) }
 }
+
+// Evenly spaced points span about 3.5 standard deviations, so this has a little to spare.
+fn Stroke.length(self) -> F64 { 4.0 * @spread.sqrt() }
 
 fn Stroke.runs_beside(self, other: Stroke) -> Bool {
   @direction.dot(other.direction).abs() >= max_skew.cos() and @is_apart_from(other)

@@ -70,3 +70,18 @@ test "an even row is preferred to an uneven one that's nearer" {
   floor = [-1.0, 0.0, 1.0].flat_map(x => line_at(at(x)))
   expect is_on_floor(floor + line_at(at(0.0, 0.3)) + line_at(at(0.0, -0.9)), at(0.0))
 }
+
+test "a point far out in a gap has a nearest line, but isn't on it" {
+  (target, x) = (Surface(line_at(at(0.0)) + line_at(at(2.0))), each(0.25, 0.3, 0.9))
+  expect stroke_at_any_distance(target, at(x))?.center.x == 0.0
+
+  // A stroke of 24 of these points has a length of 0.277.
+  expect (stroke_within_length(target, at(x)) is not none) == (x < 0.277)
+}
+
+test "a corner has no stroke of its own, so it takes one from beside it" {
+  target = Surface(line_at(vec3(0.0, 0.2, 0.0)) + line_at(at(0.21), 90.0))
+  expect stroke_at(target, at(0.0)) is none
+  expect stroke_within_length(target, at(0.0)) is not none
+  expect stroke_at_any_distance(target, at(0.0, 1.0)) is not none
+}
