@@ -89,7 +89,8 @@ pub fn bridge(take contacts: List<Contact>, target: Surface, lines: Strokes?) ->
   contacts
 }
 
-// Whether a patch found the same sheet by itself, and with less error.
+// Whether a patch found the same sheet by itself, and with less error. Where the lines are close, a
+// patch spans more of them than a row's three, and so averages out more of their noise.
 fn is_finer(patch: Patch, sheet: Patch) -> Bool {
   patch.shape is :sheet(first)
     and sheet.shape is :sheet(second)

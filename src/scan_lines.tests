@@ -85,3 +85,52 @@ test "a corner has no stroke of its own, so it takes one from beside it" {
   expect stroke_within_length(target, at(0.0)) is not none
   expect stroke_at_any_distance(target, at(0.0, 1.0)) is not none
 }
+
+// This is what `max_neighbors` is for.
+test "a pole isn't in a row with lines that are far along the wall behind it" {
+  wall = List.filled_by(40, i => line_at(at(F64(i) - 19.5))).flat_map(line => line)
+  pole = at(0.0, 5.0)
+  cloud = wall + line_at(pole)
+  expect normal_at(cloud, pole) is none
+
+  // These three would make a row, if lines so far off were tried.
+  target = Surface(cloud)
+  strokes = [pole, at(9.5), at(19.5)].filter_map(point => stroke_at(target, point))
+  expect strokes is [own, first, second] and row_of(own, first, second) is not none
+}
+
+// Returns the root mean square of the sines by which the patches lean from level.
+fn tilt_of(patches: [Patch]) -> F64 {
+  total = math.sum_of(patches, patch => patch.shape.normals()[0].cross(up).length_squared())
+  (total / F64(patches.size)).sqrt()
+}
+
+// This is what `is_finer` is for. A floor whose normals lean would seem to hold its slides.
+test "close, noisy lines keep their own patches, which are more level than their rows" {
+  var rng = random.new(each(0..3))
+  floor = List
+    .filled_by(15, i => line_at(at(0.03 * F64(i))))
+    .flat_map(line => line)
+    .map(point => point + up * (0.002 * rng.normal()))
+  target = Surface(floor)
+  strokes = sample_strokes(target) else panic("no lines")
+  on_rows = floor
+    .map(point => Contact { point, partner: point, patch: target.patch_at(point) })
+    .filter(contact => scanned_sheet(contact, target, strokes) is not none)
+
+  of_rows = on_rows.filter_map(contact => scanned_sheet(contact, target, strokes))
+  bridged = bridge(on_rows, target, strokes).map(contact => contact.patch)
+  expect tilt_of(bridged) < 0.9 * tilt_of(of_rows)
+}
+
+test "a patch gives way to its row if it has more error, or faces another way" {
+  var rng = random.new(1)
+  floor = [-1.0, 0.0, 1.0].flat_map(x => line_at(at(x)))
+  target = Surface(floor.map(point => point + up * (0.001 * rng.normal())))
+  (degrees, tilt_error, is_kept) = each((28.0, 1e-6, true), (32.0, 1e-6, false), (0.0, 0.09, false))
+  normal = at(degrees.to_radians().sin(), degrees.to_radians().cos())
+  patch = Patch { shape: :sheet(normal), spread: 0.01, tilt_error }
+
+  contact = Contact { point: at(0.0), partner: at(0.0), patch }
+  expect (bridge([contact], target, sample_strokes(target))[0].patch == patch) == is_kept
+}
