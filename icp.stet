@@ -34,7 +34,8 @@ pub data Options {
   // Each stage of the search stops after this many rounds of pairing and solving, even if it hasn't
   // converged.
   max_iterations: Size = 200,
-  // It has converged once a round lowers the score by no more than this share of it.
+  // A stage has converged once a round lowers the error by no more than this share of it. If the
+  // round changed the number of pairs, that goes by the score.
   tolerance: F64 = 1e-5,
   // A motion is reported as free if less than this share of it goes across the surface. The
   // search goes along all the others.

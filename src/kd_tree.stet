@@ -156,14 +156,15 @@ fn closest_between(value: F64, low: F64, high: F64) -> F64 {
   if raised < high { raised } else { high }
 }
 
-// Returns the nearest point, or any one of those that tie. `reach` is a squared distance. If no
-// point is within it, the search ends early, and returns `reach` with an index that means nothing.
-pub fn Tree.nearest(self, query: Point, reach: F64 = F64.infinity()) -> Neighbor {
-  claim is_measured(result, query, @points) or result.squared_distance == reach < F64.infinity()
+// Returns the nearest point, or any one of those that tie. If no point is within the reach, the
+// search ends early, and returns `squared_reach` with an index that means nothing.
+pub fn Tree.nearest(self, query: Point, squared_reach: F64 = F64.infinity()) -> Neighbor {
+  claim is_measured(result, query, @points)
+    or result.squared_distance == squared_reach < F64.infinity()
   claim is_least(result.squared_distance, query, @points)
 
   var best = Neighbor { index: 0, squared_distance: squared_distance(query, @points[0]) }
-  if best.squared_distance > reach { best.squared_distance = reach }
+  if best.squared_distance > squared_reach { best.squared_distance = squared_reach }
   @search(@nodes.size - 1, query, edit best)
   prove every point in @points { squared_distance(query, point).is_nan() == has_nan(query) }
 
@@ -249,10 +250,11 @@ fn Tree.gather(self, at: Size, query: Point, count: Size, edit found: List<Neigh
 
 // Returns the index of the nearest point among those whose index is wanted.
 pub fn Tree.nearest_where(self, query: Point, is_wanted: fn(Size) -> Bool) -> Size? {
-  var best: Size? = none, reach = F64.infinity(), pending: List<Size> = [@nodes.size - 1]
+  var best: Size? = none, squared_reach = F64.infinity()
+  var pending: List<Size> = [@nodes.size - 1]
   while pending.pop() is some(at) {
     node = @nodes[at]
-    if node.bounds.squared_distance(query) >= reach { continue }
+    if node.bounds.squared_distance(query) >= squared_reach { continue }
     if node.children is some((left, right)) {
       is_left_nearer =
         @nodes[left].bounds.squared_distance(query) <= @nodes[right].bounds.squared_distance(query)
@@ -260,7 +262,9 @@ pub fn Tree.nearest_where(self, query: Point, is_wanted: fn(Size) -> Bool) -> Si
     } else {
       for entry in @entries[node.start..node.end] {
         gap = squared_distance(query, entry.point)
-        if gap < reach and is_wanted(entry.index) { (best, reach) = (entry.index, gap) }
+        if gap < squared_reach and is_wanted(entry.index) {
+          (best, squared_reach) = (entry.index, gap)
+        }
       }
     }
   }
@@ -341,20 +345,20 @@ proof fn halves_are_permuted(after: [Entry], before: [Entry], middle: Int) {
 proof fn bounds_are_no_farther(node: Node, entries: [Entry], query: Point) {
   require holds_its_entries(node, entries)
   claim every i in node.start..node.end {
-    is_no_farther(node.bounds.squared_distance(query), squared_distance(query, entries[i].point))
+    is_lower_bound(node.bounds.squared_distance(query), squared_distance(query, entries[i].point))
   } by {
     point_is_no_nearer(entries[i].point, node.bounds, query)
   }
 }
 
 // An infinity or a NaN is never nearer than anything, so it needs no bound.
-spec fn is_no_farther(bound: F64, actual: F64) -> Bool {
+spec fn is_lower_bound(bound: F64, actual: F64) -> Bool {
   if actual < F64.infinity() { 0.0 <= bound <= actual }
 }
 
 proof fn point_is_no_nearer(point: Point, bounds: Bounds, query: Point) {
   require is_inside(point, bounds)
-  claim is_no_farther(bounds.squared_distance(query), squared_distance(query, point))
+  claim is_lower_bound(bounds.squared_distance(query), squared_distance(query, point))
 
   closest = bounds.closest_to(query)
   (near, far) = (query - closest, query - point)
@@ -363,8 +367,8 @@ proof fn point_is_no_nearer(point: Point, bounds: Bounds, query: Point) {
   along_one_axis(query.z, bounds.low.z, point.z, bounds.high.z)
 
   // A squared distance adds x and y, and then z.
-  sums_keep_order(near.x * near.x, far.x * far.x, near.y * near.y, far.y * far.y)
-  sums_keep_order(
+  lower_bounds_add_up(near.x * near.x, far.x * far.x, near.y * near.y, far.y * far.y)
+  lower_bounds_add_up(
     near.x * near.x + near.y * near.y,
     far.x * far.x + far.y * far.y,
     near.z * near.z,
@@ -377,7 +381,7 @@ proof fn along_one_axis(query: F64, low: F64, point: F64, high: F64) {
 
   spec near = query - closest_between(query, low, high)
   spec far = query - point
-  claim is_no_farther(near * near, far * far)
+  claim is_lower_bound(near * near, far * far)
 
   if far.is_finite() { squares_keep_order(near, far) }
 }
@@ -394,9 +398,9 @@ proof fn squares_keep_order(a: F64, b: F64) {
   }
 }
 
-proof fn sums_keep_order(a: F64, b: F64, c: F64, d: F64) {
-  require is_no_farther(a, b), is_no_farther(c, d)
-  claim is_no_farther(a + c, b + d)
+proof fn lower_bounds_add_up(a: F64, b: F64, c: F64, d: F64) {
+  require is_lower_bound(a, b), is_lower_bound(c, d)
+  claim is_lower_bound(a + c, b + d)
 
   // Rounding keeps the order when one term changes at a time.
   if b.is_finite() and d.is_finite() { prove a + c <= b + c <= b + d }

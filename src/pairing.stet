@@ -24,7 +24,8 @@ pub fn pair_up(source: [Point], target: Tree, pose: Pose, quota: Quota) -> Pairi
   require quota.most <= source.size
   claim identical(result.pose, pose) and is_best(result, source, target.points, quota)
 
-  pairs = closest_pairs(source, target, pose, quota, guess_reach(source, target, pose, quota))
+  guess = guess_squared_reach(source, target, pose, quota)
+  pairs = closest_pairs(source, target, pose, quota, guess)
     else closest_pairs(source, target, pose, quota, F64.infinity())
     else panic("every point is within an endless reach")
   error = root_mean_square(pairs)
@@ -32,16 +33,16 @@ pub fn pair_up(source: [Point], target: Tree, pose: Pose, quota: Quota) -> Pairi
   Pairing { pose, pairs, error, score }
 }
 
-// Returns none if a point that would be kept has no counterpart within `reach`, a squared distance.
+// Returns none if a point that would be kept has no counterpart within the reach.
 fn closest_pairs(
   source: [Point],
   target: Tree,
   pose: Pose,
   quota: Quota,
-  reach: F64,
+  squared_reach: F64,
 ) -> List<Pair>? {
-  require quota.most <= source.size, not reach < 0.0
-  claim if reach == F64.infinity() { result is not none }
+  require quota.most <= source.size, not squared_reach < 0.0
+  claim if squared_reach == F64.infinity() { result is not none }
   claim if result is some(pairs) {
     quota.least <= pairs.size <= quota.most and are_closest(pairs, source, target.points, pose)
   }
@@ -50,23 +51,27 @@ fn closest_pairs(
 
   // A point that's out of reach is put at the reach. That flatters just the numbers that would keep
   // it, so a number that wins without it is truly the best.
-  var pairs = parallel.filled_by(source.size, index => pair_of(index, source, target, pose, reach))
+  var pairs =
+    parallel.filled_by(source.size, index => pair_of(index, source, target, pose, squared_reach))
   parallel.sort_with(edit pairs, is_closer)
   proof sorted_pairs_flatter(pairs, source, target.points, pose, quota)
 
   count = best_count(pairs, quota)
   pairs.truncate(count)
-  if reach < F64.infinity() and not pairs[count - 1].squared_distance < reach { return none }
+  if squared_reach < F64.infinity() and not pairs[count - 1].squared_distance < squared_reach {
+    return none
+  }
+
   pairs
 }
 
-fn pair_of(index: Size, source: [Point], target: Tree, pose: Pose, reach: F64) -> Pair {
+fn pair_of(index: Size, source: [Point], target: Tree, pose: Pose, squared_reach: F64) -> Pair {
   claim result.source == index
-  claim if not reach < 0.0 { is_within_gap(result, source, target.points, pose) }
+  claim if not squared_reach < 0.0 { is_within_gap(result, source, target.points, pose) }
   claim is_nearest(result, source, target.points, pose)
-    or result.squared_distance == reach < F64.infinity()
+    or result.squared_distance == squared_reach < F64.infinity()
 
-  nearest = target.nearest(pose.apply(source[index]), reach)
+  nearest = target.nearest(pose.apply(source[index]), squared_reach)
   Pair { source: index, target: nearest.index, squared_distance: nearest.squared_distance }
 }
 
@@ -103,7 +108,7 @@ fn best_count(pairs: [Pair], quota: Quota) -> Size {
 // The points that are farthest from the target take longest to pair, and are then dropped. So this
 // guesses a squared distance that's a little past the last pair to be kept, from a few of the
 // points.
-fn guess_reach(source: [Point], target: Tree, pose: Pose, quota: Quota) -> F64 {
+fn guess_squared_reach(source: [Point], target: Tree, pose: Pose, quota: Quota) -> F64 {
   // The margin is at least four standard deviations of the cutoff's rank among the probes.
   size = source.size / probe_stride
   margin = 2 * size.isqrt()

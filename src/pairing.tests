@@ -48,15 +48,16 @@ test "a source that's large enough for a guessed reach agrees too" {
   })
 
   target = List.filled_by(40, _ => lattice_point(edit rng))
-  reach = guess_reach(source, Tree(target), Pose {}, Quota.exactly(2500))
-  expect closest_pairs(source, Tree(target), Pose {}, Quota.exactly(2500), reach) is not none
+  squared_reach = guess_squared_reach(source, Tree(target), Pose {}, Quota.exactly(2500))
+  expect closest_pairs(source, Tree(target), Pose {}, Quota.exactly(2500), squared_reach)
+    is not none
   expect_plain_answer(source, target, Pose {}, 2500)
 }
 
 test "a reach that was guessed too short doesn't change the answer" {
   source = points_at_x(List.filled_by(5000, i => if i % probe_stride == 0 { 1.0 } else { F64(i) }))
   target = points_at_x([-1.0, 0.0])
-  expect guess_reach(source, Tree(target), Pose {}, Quota.exactly(2500)) < 1.01
+  expect guess_squared_reach(source, Tree(target), Pose {}, Quota.exactly(2500)) < 1.01
   expect_plain_answer(source, target, Pose {}, 2500)
 }
 
@@ -75,9 +76,9 @@ test "no reach changes the best number of pairs" (seed: u32, has_ties: Bool) {
   best = plain.best_count(plain.scores(source, target, Pose {}, quota.precision), quota.least, most)
   last_gap = plain.nearest_gaps(source, target, Pose {}).sorted()[best - 1]
 
-  reach = 0.25 * F64(1 + rng.below(12))
-  found = closest_pairs(source, Tree(target), Pose {}, quota, reach)
-  if found is some(pairs) { expect pairs.size == best and last_gap < reach }
+  squared_reach = 0.25 * F64(1 + rng.below(12))
+  found = closest_pairs(source, Tree(target), Pose {}, quota, squared_reach)
+  if found is some(pairs) { expect pairs.size == best and last_gap < squared_reach }
 }
 
 test "the reach for a range leaves out most of the far points, and is still enough" {
@@ -85,9 +86,9 @@ test "the reach for a range leaves out most of the far points, and is still enou
   source =
     points_at_x(List.filled_by(20_000, _ => rng.float() + if rng.chance(0.4) { 0.0 } else { 50.0 }))
   (target, quota) = (Tree(points_at_x([0.0])), Quota { least: 6000, most: 20_000, precision: 0.0 })
-  reach = guess_reach(source, target, Pose {}, quota)
-  expect reach.sqrt() < 50.5
-  expect closest_pairs(source, target, Pose {}, quota, reach)?.size
+  squared_reach = guess_squared_reach(source, target, Pose {}, quota)
+  expect squared_reach.sqrt() < 50.5
+  expect closest_pairs(source, target, Pose {}, quota, squared_reach)?.size
     == source.count(point => point.x < 1.0)
 }
 

@@ -32,8 +32,9 @@ const max_trial_rounds = 10
 // Gliding converges in a few rounds where it works at all.
 const max_glides = 12
 
-// A stage ends after this many rounds, or once a round lowers the score by no more than this share.
-// The search has to make every motion that holds by `min_grip`.
+// A stage ends after `rounds`. Settling also ends once a round lowers the error by no more than
+// `tolerance` as a share, or the score if the round changed the number of pairs. The search has to
+// make every motion that holds by `min_grip`.
 pub data Limits { rounds: Size, tolerance: F64, min_grip: F64 }
 
 pub data Refined { best: Pairing, is_converged: Bool }
