@@ -27,8 +27,6 @@ pub fn stay(
   claim is_best(result.best, source, target.points, quota)
   claim improves_on(result.best, start, source, target.points, quota)
     or is_as_good_as(result.best, start, source, target.points, quota)
-  claim identical(result.best.pose, start)
-    or identical(result.best.pose.rotation, (old found).pose.rotation)
   claim if (old found).pose == start or not free_motions.any(motion => motion is :slide(_)) {
     identical(result.best, old found) and not result.fell_back
   } else if result.fell_back {
