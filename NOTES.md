@@ -60,9 +60,5 @@
   under 0.8 times as wide as a typical one on the surface.
 - A target of under about 12 points counts as landmarks that hold in every direction, unless they
   lie in a plane or along a line.
-- A motion is also free if its grip is no more than the errors in the target's normals could give
-  it, whatever `min_grip` is. So a sparse cloud is warned of more readily.
-- A cloud whose noise is a fortieth of its width or more, or a round one of a few dozen points, may
-  be taken for a solid lump, and get no warning.
 - Clouds near opposite ends of ±1e100 can give a shift beyond it, which `trimmed_error` refuses.
 - Distances under about 1e-160 count as 0, since their squares underflow.
