@@ -33,8 +33,8 @@ pub fn free_motions(
   // This drops the strays, and refits each patch that a stray or a corner has tilted.
   sifted = strays.sift(touching, target)
 
-  // This gives each point that's on a scan line the patch of its whole row, and drops none. It's
-  // last, since sifting can take a section's own plane for a face.
+  // This gives each point that's in a row of scan lines that row's patch, unless its own is finer.
+  // It drops none. It's last, since sifting can take a section's own plane for a face.
   bridged = scan_lines.bridge(sifted, target, lines)
 
   freedom.free_motions(bridged, min_grip)

@@ -21,7 +21,7 @@ import ./kd_tree { Tree }
 import ./patch_points { patch_size, radius_about_first }
 import ./pose { Point, PointKey, key_of }
 
-// A point's nearest stand apart if all others are over this many times as far from it.
+// A point's nearest neighbors stand apart if all other points are over this many times as far.
 const gap_ratio = 2.5
 
 // Fewer groups than this are separate objects, and not the spots of one scan.
